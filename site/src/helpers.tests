@@ -1,0 +1,33 @@
+import ./music { Bar, Pitch, everyday_chords }
+import ./notation
+import ./tune { Meter, Tune, most_bars }
+
+pub fn tune_of(text: Str) -> Tune { notation.read_tune(text) else panic("not a tune: {text}") }
+
+// Random bars seldom make a lullaby, so generated tests draw one of these and build a tune from it.
+pub data Sketch { meter: Meter, bars: List<SketchedBar> }
+
+pub type SketchedBar =
+  | any_bar(chord: u8, notes: List<Pitch?>)
+  | cadence(chord: u8, from: Pitch, to: Pitch)
+
+pub fn Sketch.tune(self) -> Tune {
+  var bars = List<Bar>()
+  for sketched in @bars {
+    match sketched {
+      :any_bar(chord, notes) => bars.push(@bar(chord, notes))
+      :cadence(chord, from, to) => bars.extend([@bar(3 + chord % 3, [from]), @bar(0, [to])])
+    }
+  }
+
+  bars.truncate(most_bars - 2)
+  bars.extend([@bar(5, [Pitch.d]), @bar(0, [Pitch.c])])
+  Tune.of(@meter, bars) else panic("a sketch makes a tune")
+}
+
+fn Sketch.bar(self, chord: u8, notes: [Pitch?]) -> Bar {
+  Bar {
+    chord: everyday_chords[Int(chord) % everyday_chords.size],
+    notes: List.filled_by(@meter.beats, beat => notes.get(beat) else none),
+  }
+}

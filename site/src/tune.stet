@@ -1,0 +1,60 @@
+// The lullaby as the parent wrote it.
+import ./music { Bar, Chord, Pitch, home }
+
+pub const fewest_bars = 2
+pub const most_bars = 32
+
+// In `six` the beats go by twice as fast, which suits a tune that has quick notes.
+pub table Meter | beats: Size | label: Str {
+  two           | 2           | "2"
+  three         | 3           | "3"
+  four          | 4           | "4"
+  six           | 6           | "6 quick"
+}
+
+pub type Tune { pub readonly meter: Meter, pub readonly bars: List<Bar> }
+  claim fewest_bars <= @bars.size <= most_bars
+  claim every bar in @bars { bar.notes.size == @meter.beats }
+  // A lullaby always ends at home.
+  claim @bars[@bars.size - 1].chord == home
+
+// Returns none unless the bars make a lullaby.
+pub fn Tune.of(meter: Meter, take bars: List<Bar>) -> Tune? {
+  if not (fewest_bars <= bars.size <= most_bars) { return none }
+  if bars.any(bar => bar.notes.size != meter.beats) { return none }
+  if bars[bars.size - 1].chord != home { return none }
+  Tune { meter, bars }
+}
+
+pub fn Tune.last_index(self) -> Size { @bars.size - 1 }
+
+pub fn Tune.set_note(edit self, index: Int, beat: Int, note: Pitch?) {
+  @bars[index].notes[beat] = note
+}
+
+// The last bar keeps the home chord, whatever is asked for.
+pub fn Tune.set_chord(edit self, index: Int, chord: Chord) {
+  if index != @last_index() { @bars[index].chord = chord }
+}
+
+pub fn Tune.add_bar(edit self) {
+  if @bars.size < most_bars { @bars.push(Bar.empty(home, @meter.beats)) }
+}
+
+// Removes the last bar. The one before it then ends the tune, so it takes the home chord.
+pub fn Tune.remove_bar(edit self) {
+  if @bars.size == fewest_bars { return }
+  last = @bars.size - 2
+  @bars.truncate(last + 1)
+  @bars[last].chord = home
+}
+
+// Each bar keeps as many of its first beats as there's room for.
+pub fn Tune.set_meter(edit self, meter: Meter) {
+  @bars = @bars.map(bar => resized(bar, meter.beats))
+  @meter = meter
+}
+
+fn resized(bar: Bar, beats: Size) -> Bar {
+  Bar { chord: bar.chord, notes: List.filled_by(beats, beat => bar.notes.get(beat) else none) }
+}
