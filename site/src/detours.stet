@@ -1,0 +1,129 @@
+// The ways of stalling, and where each of them fits.
+import ./endings { is_ending, leads_home }
+import ./music { Bar, Chord, Pitch, home }
+import ./tune { Tune }
+
+pub type Token = water | story | bear
+
+// How many bars a detour goes back.
+pub type Span = Int where 1 <= it <= 4
+
+// A surprise sings the note that was due over an unexpected chord, and then approaches home again.
+// A repeat goes back and sings the approach once more, and a stretch does that at half speed.
+pub type Way = surprise(Chord) | repeat(Span) | stretch(Span)
+
+// Every way of stalling. Of the surprises, the best-loved come first.
+pub const ways: List<Way> = [
+  :surprise(:a_minor), :surprise(:a_flat), :surprise(:f_minor), :surprise(:f), :surprise(:e_minor),
+  :surprise(:e_flat), :repeat(1), :repeat(2), :repeat(3), :repeat(4), :stretch(1), :stretch(2),
+  :stretch(3),
+]
+
+pub table token_for(way: Way) -> Token {
+  :surprise(_) => :water
+  :repeat(_)   => :story
+  :stretch(_)  => :bear
+}
+
+// A detour is played just before the bar of the tune whose index is `ending`.
+pub data Detour { ending: Int, way: Way }
+
+pub fn Detour.token(self) -> Token { token_for(@way) }
+
+pub fn Detour.length(self) -> Int {
+  match @way {
+    :surprise(_) => 2
+    :repeat(span) => span
+    :stretch(span) => 2 * span
+  }
+}
+
+// Whether the tune is about to end there, and has as many bars before it as the detour goes back.
+pub fn Detour.is_at_an_ending(self, tune: Tune) -> Bool {
+  is_ending(tune, @ending) and match @way {
+    :surprise(_) => true
+    :repeat(span) | :stretch(span) => span <= @ending
+  }
+}
+
+pub fn Detour.bars(self, tune: Tune) -> List<Bar> {
+  require @is_at_an_ending(tune)
+  claim result.size == @length()
+  claim every bar in result { bar.notes.size == tune.meter.beats }
+
+  // It stops where it began, one step from home, so that another detour can stall it in turn.
+  claim result[result.size - 1].chord == tune.bars[@ending - 1].chord
+
+  match @way {
+    :surprise(chord) => [surprising(tune.bars[@ending], chord), tune.bars[@ending - 1]]
+    :repeat(span) => List.filled_by(span, step => tune.bars[@ending - span + step])
+    :stretch(span) =>
+      List.filled_by(2 * span, step => slowed(tune.bars[@ending - span + step / 2], step % 2))
+  }
+}
+
+// The bar's first note alone, over another chord.
+fn surprising(due: Bar, chord: Chord) -> Bar {
+  note = due.first_note()
+  Bar { chord, notes: List.filled_by(due.notes.size, beat => if beat == 0 { note } else { none }) }
+}
+
+// At half speed a bar fills two. This gives the first of them if `half` is 0, and the second if
+// it's 1.
+fn slowed(bar: Bar, half: Int) -> Bar {
+  require 0 <= half <= 1
+
+  beats = bar.notes.size
+  notes = List.filled_by(beats, beat => {
+    slow_beat = half * beats + beat
+    if slow_beat % 2 == 0 { bar.notes[slow_beat / 2] } else { none }
+  })
+
+  Bar { chord: bar.chord, notes }
+}
+
+// The chords that a detour can open with, after the one that was leading home.
+pub table can_follow(before: Chord, opening: Chord) -> Bool {
+  :g or :g7 or :f | :a_minor or :a_flat or :d_minor or :f or :g or :g7 => true
+  :g              | :e_minor or :e_flat => true
+  :f              | :f_minor            => true
+  _               | _                   => false
+}
+
+// A detour that opened on the home chord would end the song that it's meant to prolong.
+claim every before: Chord { not can_follow(before, home) }
+claim every before: Chord, opening: Chord { leads_home(before) or not can_follow(before, opening) }
+
+// An opening chord fits if it can follow the chord before it, and holds the note that's sung over
+// it.
+pub fn opening_fits(before: Chord, opening: Bar) -> Bool {
+  can_follow(before, opening.chord) and opening.is_in_tune()
+}
+
+pub fn Detour.fits(self, tune: Tune) -> Bool {
+  if not @is_at_an_ending(tune) { return false }
+  before = tune.bars[@ending - 1].chord
+
+  // The chord that's already playing is no surprise.
+  @way != :surprise(before) and opening_fits(before, @bars(tune)[0])
+}
+
+// Every detour that fits the tune.
+pub fn offers(tune: Tune) -> List<Detour> {
+  claim every detour in result { detour.fits(tune) }
+  claim every ending: Int {
+    every way in ways {
+      if Detour { ending, way }.fits(tune) { result.has(Detour { ending, way }) }
+    }
+  }
+
+  var found = List<Detour>()
+  for ending in 0..tune.bars.size {
+    for way in ways {
+      detour = Detour { ending, way }
+      if detour.fits(tune) { found.push(detour) }
+    }
+  }
+
+  found
+}

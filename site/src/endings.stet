@@ -1,0 +1,34 @@
+// The places where a tune is about to end.
+import ./music { Bar, Chord, home }
+import ./tune { Tune }
+
+// These are the chords that make the ear expect home.
+pub fn leads_home(chord: Chord) -> Bool { chord is :g | :g7 | :f }
+
+// Whether the bar begins on a note of its chord, which then rings for more than half of it.
+fn comes_to_rest(bar: Bar) -> Bool {
+  if bar.notes.is_empty() or bar.notes[0] is none { return false }
+  bar.is_in_tune()
+    and bar.notes[1..min(bar.notes.size / 2 + 1, bar.notes.size)].all(note => note is none)
+}
+
+// An ending is a bar of the home chord that the bar before leads to, and in which the melody either
+// rests or runs out.
+pub fn is_ending(tune: Tune, index: Int) -> Bool {
+  0 < index < tune.bars.size
+    and tune.bars[index].chord == home
+    and leads_home(tune.bars[index - 1].chord)
+    and (index == tune.last_index() or comes_to_rest(tune.bars[index]))
+}
+
+// The index of each bar that's an ending, in order.
+pub fn find(tune: Tune) -> List<Int> {
+  claim every index: Int { result.has(index) == is_ending(tune, index) }
+
+  var found = List<Int>()
+  for index in 0..tune.bars.size {
+    if is_ending(tune, index) { found.push(index) }
+  }
+
+  found
+}
