@@ -1,0 +1,104 @@
+// Which tokens are spent on which detours, and which are handed back.
+import ./detours { Detour, Token, ways }
+import ./endings
+import ./tune { Tune }
+
+pub const most_tokens = 4
+pub const latest_bedtime = 80
+
+pub type TokenCount = Int where 0 <= it <= most_tokens
+pub type Bedtime = Int where 0 <= it <= latest_bedtime
+
+// How many tokens of each kind the toddler is given.
+pub data Tokens { water: TokenCount = 0, story: TokenCount = 0, bear: TokenCount = 0 }
+
+pub fn Tokens.count(self, token: Token) -> TokenCount {
+  match token {
+    :water => @water
+    :story => @story
+    :bear => @bear
+  }
+}
+
+pub type Plan {
+  pub readonly tune: Tune,
+  pub readonly tokens: Tokens,
+  pub readonly bedtime: Bedtime,
+  pub readonly detours: List<Detour>,
+}
+  claim every detour in @detours { detour.fits(@tune) }
+  // No ending is stalled twice in the same way.
+  claim every later in 0..@detours.size {
+    every earlier in 0..later { @detours[earlier] != @detours[later] }
+  }
+  // Each detour costs a token that the toddler really has.
+  claim every token: Token {
+    @detours.count(it => it.token() == token) <= @tokens.count(token)
+  }
+  // The detours never run past bedtime.
+  claim @tune.bars.size + @detours.sum(it => it.length()) <= @bedtime
+
+// Takes as many of the wishes as the rules allow, in order, and then anything else that still fits.
+// So the rules hold whatever is wished for, and the search that picks the wishes needs no proof.
+pub fn Plan.new(tune: Tune, tokens: Tokens, bedtime: Bedtime, wishes: [Detour]) -> Plan {
+  require tune.bars.size <= bedtime
+  claim result.tune == tune and result.tokens == tokens and result.bedtime == bedtime
+
+  // A token is only handed back if there's no detour left that it could buy.
+  claim every ending: Int {
+    every way in ways { not result.allows(Detour { ending, way }) }
+  }
+
+  var plan = Plan { tune, tokens, bedtime, detours: [] }
+  offers = detours.offers(tune)
+  for detour in wishes { plan.take_if_allowed(detour) }
+  for at, detour in offers {
+    invariant every offer in offers[..at] { not plan.allows(offer) }
+
+    plan.take_if_allowed(detour)
+  }
+
+  plan
+}
+
+fn Plan.take_if_allowed(edit self, detour: Detour) {
+  claim @tune == old @tune and @tokens == old @tokens and @bedtime == old @bedtime
+  claim not @allows(detour)
+  claim every other: Detour {
+    if @allows(other) { (old self).allows(other) }
+  }
+
+  if @allows(detour) { @detours.push(detour) }
+}
+
+fn Plan.allows(self, detour: Detour) -> Bool {
+  detour.fits(@tune)
+    and not @detours.has(detour)
+    and @handed_back(detour.token()) > 0
+    and detour.length() <= @spare_bars()
+}
+
+// The bars before bedtime that neither the tune nor a detour uses.
+pub fn Plan.spare_bars(self) -> Int {
+  claim result >= 0
+
+  @bedtime - @tune.bars.size - @detours.sum(it => it.length())
+}
+
+pub fn Plan.spent(self, token: Token) -> Int { @detours.count(it => it.token() == token) }
+
+pub fn Plan.handed_back(self, token: Token) -> Int {
+  claim result >= 0 and result + @spent(token) == @tokens.count(token)
+
+  @tokens.count(token) - @spent(token)
+}
+
+pub type Refusal = no_ending | no_chord_fits | every_way_used | no_time
+
+// Why another token of this kind wouldn't be spent.
+pub fn Plan.refusal(self, token: Token) -> Refusal {
+  if endings.find(@tune).is_empty() { return :no_ending }
+  fitting = detours.offers(@tune).filter(offer => offer.token() == token)
+  if fitting.is_empty() { return :no_chord_fits }
+  if fitting.all(offer => @detours.has(offer)) { :every_way_used } else { :no_time }
+}
