@@ -1,0 +1,122 @@
+// The expanded lullaby, bar by bar. The diagram and the sound are both made from this.
+import ./detours { Detour, Token, opening_fits }
+import ./music { Bar, home }
+import ./plan { Plan, most_tokens }
+import ./score_proofs {
+  delays_only_grow, detours_are_few, flows, is_about_to_end, lullaby_in, one_more_ending, spent_in,
+}
+import ./tune { Tune }
+
+pub const most_delays = 3 * most_tokens
+
+// What a bar belongs to. If the detours don't use up the time, the cradle is rocked for the spare
+// bars, and the lullaby starts that much later.
+pub type Part = rocking | lullaby(index: Int) | detour(Detour, step: Int)
+
+// `delays` is the number of detours that have begun by this bar.
+pub data Played { bar: Bar, part: Part, delays: Int }
+
+pub fn Played.opens_detour(self) -> Bool { @part is :detour(_, 0) }
+
+pub fn expand(plan: Plan) -> List<Played> {
+  // The final home chord arrives exactly on the bedtime bar.
+  claim result.size == plan.bedtime
+  claim result[plan.bedtime - 1].part == :lullaby(plan.tune.last_index())
+  claim result[plan.bedtime - 1].bar.chord == home
+
+  // Removing all the detours leaves the original lullaby.
+  claim without_detours(result).map(it => it.bar) == plan.tune.bars
+
+  // Each detour's opening chord fits the bar that's really heard before it, and adds one delay.
+  claim flows(result)
+  claim every played in result { 0 <= played.delays <= most_delays }
+
+  // Every token is either heard or handed back.
+  claim every token: Token {
+    spent_in(result, token) + plan.handed_back(token) == plan.tokens.count(token)
+  }
+
+  rocking = Played { bar: Bar.empty(home, plan.tune.meter.beats), part: :rocking, delays: 0 }
+  var score = List.filled(plan.spare_bars(), rocking)
+  for index, bar in plan.tune.bars {
+    spec done = plan.detours.filter(it => it.ending < index)
+
+    invariant score.size == plan.spare_bars() + index + done.sum(it => it.length())
+    invariant index == 0 or score[score.size - 1].part == :lullaby(index - 1)
+    invariant index == 0 or score[score.size - 1].bar == plan.tune.bars[index - 1]
+    invariant lullaby_in(score) == plan.tune.bars[..index]
+    invariant flows(score) and delays_in(score) == done.size
+    invariant every token: Token {
+      spent_in(score, token) == done.count(it => it.token() == token)
+    }
+
+    proof one_more_ending(plan.detours, index)
+    add_detours(edit score, plan.tune, plan.detours.filter(it => it.ending == index), index)
+    score.push(Played { bar, part: :lullaby(index), delays: delays_in(score) })
+  }
+
+  prove plan.detours.filter(it => it.ending < plan.tune.bars.size) == plan.detours
+  proof detours_are_few(plan)
+  proof delays_only_grow(score)
+  score
+}
+
+// Adds the detours that stall one ending. Each interrupts the return home of the one before it.
+fn add_detours(edit score: List<Played>, tune: Tune, stalls: [Detour], ending: Int) {
+  proved require every detour in stalls { detour.ending == ending and detour.fits(tune) }
+  proved require flows(score) and (stalls.is_empty() or is_about_to_end(score, tune, ending))
+  claim score.size == old score.size + stalls.sum(it => it.length())
+  claim lullaby_in(score) == lullaby_in(old score)
+  claim flows(score) and delays_in(score) == delays_in(old score) + stalls.size
+  claim every token: Token {
+    spent_in(score, token) == spent_in(old score, token) + stalls.count(it => it.token() == token)
+  }
+
+  for at, detour in stalls {
+    invariant stalls.is_empty() or is_about_to_end(score, tune, ending)
+    invariant score.size == old score.size + stalls[..at].sum(it => it.length())
+    invariant lullaby_in(score) == lullaby_in(old score)
+    invariant flows(score) and delays_in(score) == delays_in(old score) + at
+    invariant every token: Token {
+      spent_in(score, token)
+        == spent_in(old score, token) + stalls[..at].count(it => it.token() == token)
+    }
+
+    add_detour(edit score, detour, detour.bars(tune))
+  }
+}
+
+fn add_detour(edit score: List<Played>, detour: Detour, bars: [Bar]) {
+  proved require flows(score) and score.size > 0 and bars.size > 0
+  proved require opening_fits(score[score.size - 1].bar.chord, bars[0])
+  claim score.size == old score.size + bars.size
+    and score[score.size - 1].bar == bars[bars.size - 1]
+  claim lullaby_in(score) == lullaby_in(old score)
+  claim flows(score) and delays_in(score) == delays_in(old score) + 1
+  claim every token: Token {
+    spent_in(score, token)
+      == spent_in(old score, token) + (if detour.token() == token { 1 } else { 0 })
+  }
+
+  delays = delays_in(score) + 1
+  score.append(List.filled_by(bars.size, step => Played {
+    bar: bars[step],
+    part: :detour(detour, step),
+    delays,
+  }))
+}
+
+fn delays_in(score: [Played]) -> Int { score.last()?.delays else 0 }
+
+// The bars of the lullaby itself, with nothing to delay them.
+pub fn without_detours(score: [Played]) -> List<Played> {
+  score.filter(it => it.part is :lullaby(_)).map(it => Played { ..it, delays: 0 })
+}
+
+// How loud the lullaby is after each number of delays, in percent. There are at most twelve tokens.
+const loudness_steps = [100, 82, 68, 56, 46, 38, 32, 27, 23, 19, 16, 14, 12]
+
+// Each delay makes it softer, and it's never too soft to hear.
+claim every delays in 0..most_delays { loudness_steps[delays] > loudness_steps[delays + 1] >= 10 }
+
+pub fn Played.loudness(self) -> Int { loudness_steps[@delays] }
