@@ -12,9 +12,9 @@ pub type Span = Int where 1 <= it <= 4
 // A repeat goes back and sings the approach once more, and a stretch does that at half speed.
 pub type Way = surprise(Chord) | repeat(Span) | stretch(Span)
 
-// Every way of stalling. Of the surprises, the best-loved come first.
+// Every way of stalling. Where several surprises fit, the earlier one is preferred.
 pub const ways: List<Way> = [
-  :surprise(:a_minor), :surprise(:a_flat), :surprise(:f_minor), :surprise(:f), :surprise(:e_minor),
+  :surprise(:a_flat), :surprise(:a_minor), :surprise(:f_minor), :surprise(:f), :surprise(:e_minor),
   :surprise(:e_flat), :repeat(1), :repeat(2), :repeat(3), :repeat(4), :stretch(1), :stretch(2),
   :stretch(3),
 ]

@@ -30,14 +30,14 @@ test "the bear stretches the last phrase to twice its length" {
 }
 
 test "a surprise chord has to hold the note that was due" {
-  expect surprises("G:D-,C:C-") == ["Am", "A♭", "F"]
+  expect surprises("G:D-,C:C-") == ["A♭", "Am", "F"]
   expect surprises("G:D-,C:E-") == ["Am", "Em"]
   expect surprises("G:D-,C:G-") == ["Em", "E♭"]
   expect surprises("G:D-,C:DC") == []
 }
 
 test "a surprise chord has to follow from the chord before, and differ from it" {
-  expect surprises("F:A-,C:C-") == ["Am", "A♭", "Fm"]
+  expect surprises("F:A-,C:C-") == ["A♭", "Am", "Fm"]
   expect surprises("G7:D-,C:G-") == []
 }
 

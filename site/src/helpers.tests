@@ -1,3 +1,4 @@
+import test_tabs { BrowserTab, css }
 import ./music { Bar, Pitch, everyday_chords }
 import ./notation
 import ./tune { Meter, Tune, most_bars }
@@ -31,3 +32,6 @@ fn Sketch.bar(self, chord: u8, notes: [Pitch?]) -> Bar {
     notes: List.filled_by(@meter.beats, beat => notes.get(beat) else none),
   }
 }
+
+// The chords of the diagram's bars that match a selector.
+pub fn chords_in(tab: BrowserTab, bars: Str) -> Text { tab.texts(css("{bars} > b")).join(" ") }

@@ -1,0 +1,71 @@
+.diagram {
+  display: flex;
+  align-items: start;
+  gap: 4px;
+  overflow-x: auto;
+  padding-bottom: 4px;
+}
+
+.box {
+  position: relative;
+  display: flex;
+  flex-basis: 0;
+  align-items: start;
+  gap: 2px;
+  padding: 25px 4px 4px;
+  border: 1px solid color-mix(in srgb, var(--tint) 60%, transparent);
+  border-radius: 10px;
+  background: color-mix(in srgb, var(--tint) 15%, #14142e);
+}
+
+.lullaby { background: color-mix(in srgb, var(--tint) 7%, #14142e) }
+
+.rocking {
+  --tint: #a5a8c4;
+  border-style: dashed;
+  background: none;
+}
+
+/* The title is out of the flow, so that a long one is cut short and doesn't widen its bars. */
+.title {
+  position: absolute;
+  inset: 3px 6px auto 7px;
+  overflow: hidden;
+  color: var(--tint);
+  font-size: 0.8rem;
+  text-overflow: ellipsis;
+  white-space: nowrap;
+}
+
+.title b { margin-inline: 0.35em }
+
+.bar {
+  display: grid;
+  flex: 1 0 0;
+  justify-items: center;
+  min-width: 30px;
+  padding: 2px 0 3px;
+  border-radius: 6px;
+  background: rgb(8 8 26 / 0.45);
+  color: var(--tint);
+}
+
+.bar small {
+  color: var(--muted-foreground);
+  font-size: 0.7rem;
+}
+
+.bar b { font-size: 0.85rem }
+
+.bar svg {
+  width: 100%;
+  height: 50px;
+  fill: currentColor;
+}
+
+.bar.last {
+  background: var(--moon);
+  color: #2b2140;
+}
+
+.bar.last small { color: inherit }

@@ -1,0 +1,83 @@
+// Draws the score as boxes within boxes. A detour sits inside the lullaby, and one that stalls
+// another detour sits inside that.
+import icons { Icon }
+import ./music { Bar, Pitch }
+import ./score { Played }
+import ./token_icon { TokenIcon }
+import ./words
+
+pub view Diagram(score: [Played]) {
+  rocking = score.count(it => it.part == :rocking)
+
+  <div class="diagram" id="diagram">
+    if rocking > 0 {
+      <div class="box rocking" role="group" aria-label="Rocking" style.flex-grow={rocking}>
+        <span class="title"><Icon name={icons.rocking_chair}/><b>"Rocking"</b></span>
+        for at in 0..rocking { <BarCard score={score} at={at}/> }
+      </div>
+    }
+    <div
+      class="box lullaby"
+      role="group"
+      aria-label="The lullaby"
+      style.flex-grow={score.size - rocking}
+    >
+      <span class="title"><Icon name={icons.music}/><b>"The lullaby"</b></span>
+      for at in rocking..score.size {
+        if score[at].part is :lullaby(_) {
+          <BarCard score={score} at={at}/>
+        } else if score[at - 1].part is :lullaby(_) {
+          <DetourBox score={score} start={at}/>
+        }
+      }
+    </div>
+  </div>
+}
+
+// The detour that opens at `start`, with those that stall it.
+view DetourBox(score: [Played], start: Int) {
+  :detour(detour, _) = score[start].part else return
+  end = start + detour.length()
+  bars_inside = score[start..].find_where(it => it.part is :lullaby(_)) else 0
+  name = words.name_of(detour.token())
+
+  <div
+    class="box detour token-{detour.token().name}"
+    role="group"
+    aria-label={name}
+    style.flex-grow={bars_inside}
+  >
+    <span class="title">
+      <TokenIcon token={detour.token()}/>
+      if bars_inside > 1 { <b>{name}</b> }
+      if bars_inside > 3 { <span>{words.effect_of(detour.token())}</span> }
+    </span>
+    for at in start..end { <BarCard score={score} at={at}/> }
+    if score[end].opens_detour() { <DetourBox score={score} start={end}/> }
+  </div>
+}
+
+view BarCard(score: [Played], at: Int) {
+  played = score[at]
+  is_last = at == score.size - 1
+
+  <div class="bar" class.last={is_last}>
+    <small>{at + 1}</small>
+    <Melody bar={played.bar} loudness={played.loudness()}/>
+    <b>{played.bar.chord.label}</b>
+  </div>
+}
+
+// The notes are dots, which shrink as the lullaby gets softer.
+view Melody(bar: Bar, loudness: Int) {
+  radius = 1.4 + 2.2 * F64(loudness) / 100.0
+
+  <svg aria-hidden="true">
+    for beat, note in bar.notes key beat {
+      pitch = note else continue
+      across = 8 + 84 * (2 * beat + 1) / (2 * bar.notes.size)
+      down = 92 - 84 * Int(pitch) / (Pitch.all.size - 1)
+      <circle cx="{across}%" cy="{down}%" r={radius}/>
+    }
+  </svg>
+}

@@ -1,0 +1,20 @@
+// Everything that the parent chooses.
+import ./plan { Bedtime, Plan, Tokens }
+import ./search
+import ./tune { Tune }
+
+pub const slowest_tempo = 60
+pub const fastest_tempo = 132
+
+// In beats a minute.
+pub type Tempo = Int where slowest_tempo <= it <= fastest_tempo
+
+pub data Evening { tune: Tune, tokens: Tokens, bedtime: Bedtime, tempo: Tempo }
+
+// A tune that has outgrown its bedtime is still sung to the end, so bedtime moves to its last bar.
+pub fn Evening.plan(self) -> Plan {
+  claim result.tune == @tune and result.tokens == @tokens
+  claim result.bedtime == max(@bedtime, @tune.bars.size)
+
+  search.best_plan(@tune, @tokens, max(@bedtime, @tune.bars.size))
+}
