@@ -20,6 +20,14 @@ pub fn Tokens.count(self, token: Token) -> TokenCount {
   }
 }
 
+pub fn Tokens.set(edit self, token: Token, count: TokenCount) {
+  match token {
+    :water => @water = count
+    :story => @story = count
+    :bear => @bear = count
+  }
+}
+
 pub type Plan {
   pub readonly tune: Tune,
   pub readonly tokens: Tokens,
@@ -101,4 +109,8 @@ pub fn Plan.refusal(self, token: Token) -> Refusal {
   fitting = detours.offers(@tune).filter(offer => offer.token() == token)
   if fitting.is_empty() { return :no_chord_fits }
   if fitting.all(offer => @detours.has(offer)) { :every_way_used } else { :no_time }
+}
+
+pub fn Plan.is_short_of_time(self) -> Bool {
+  Token.all.any(token => @handed_back(token) > 0 and @refusal(token) == :no_time)
 }

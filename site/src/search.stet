@@ -13,6 +13,15 @@ pub fn best_plan(tune: Tune, tokens: Tokens, bedtime: Bedtime) -> Plan {
   Plan(tune, tokens, bedtime, taking_turns(spread(taking_turns(chosen), offers, tune)))
 }
 
+// The earliest bedtime at which no token is handed back for want of time.
+pub fn bedtime_for_all(tune: Tune, tokens: Tokens) -> Int {
+  offers = detours.offers(tune)
+  tune.bars.size + Token.all.sum(token => {
+    lengths = offers.filter(it => it.token() == token).map(it => it.length()).sorted()
+    lengths[..min(tokens.count(token), lengths.size)].sum()
+  })
+}
+
 fn length_of(choice: [Detour]) -> Int { choice.sum(it => it.length()) }
 
 // More detours are better, then more kinds of them, and then more even lengths.

@@ -62,3 +62,14 @@ test "the longest tune with the most endings takes every token" {
   tune = tune_of("F:A-,C:C-,".repeat(15) + "G:D-,C:C-")
   expect best_plan(tune, Tokens { water: 4, story: 4, bear: 4 }, latest_bedtime).detours.size == 12
 }
+
+test "time stops being a reason at the suggested bedtime, and no sooner" (
+  sketch: Sketch,
+  tokens: Tokens,
+) {
+  set_time_limit(120s)
+  tune = sketch.tune()
+  bedtime = bedtime_for_all(tune, tokens)
+  expect not best_plan(tune, tokens, bedtime).is_short_of_time()
+  expect bedtime == tune.bars.size or best_plan(tune, tokens, bedtime - 1).is_short_of_time()
+}

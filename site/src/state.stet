@@ -1,4 +1,7 @@
 // The evening that the page shows, and the ways to change it.
+import ./detours { Token }
+import ./evening { Evening }
+import ./plan { Bedtime, TokenCount }
 import ./score { expand, without_detours }
 import ./songbook { Song, usual_tokens }
 
@@ -10,5 +13,17 @@ live expanded = expand(@plan)
 
 // The bars that are drawn and played.
 pub live score = if @hides_detours { without_detours(@expanded) } else { @expanded }
+
+pub fn set_tokens(token: Token, count: TokenCount) { change(it => it.tokens.set(token, count)) }
+
+pub fn set_bedtime(bedtime: Bedtime) { change(it => it.bedtime = bedtime) }
+
+// The detours come back at any change, or its effect couldn't be seen.
+fn change(make_change: fn(edit Evening)) {
+  var changed = @evening
+  make_change(edit changed)
+  @evening = changed
+  @hides_detours = false
+}
 
 pub fn hide_detours(is_hidden: Bool) { @hides_detours = is_hidden }

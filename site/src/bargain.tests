@@ -1,0 +1,55 @@
+import test_tabs { BrowserTab, css, open_tab }
+import ./helpers { chords_in }
+
+with test_tabs
+
+fn reckoning(tab: BrowserTab) -> Text { tab.texts(css(".reckoning p")).join("") }
+
+fn coins(tab: BrowserTab, kind: Str) -> List<Int> {
+  ["water", "story", "bear"].map(token => tab.count(css(".token-{token} .coin.{kind}")))
+}
+
+test "each token that's given becomes a detour, and bedtime doesn't move" {
+  tab = open_tab("/")
+  expect coins(tab, "spent") == [2, 2, 1]
+  expect reckoning(tab) == "8 bars of lullaby + 14 of stalling"
+  tab.click("Give a bear token")
+  tab.click("Take a water token")
+  expect coins(tab, "spent") == [1, 2, 2]
+  expect tab.count(css(".detour.token-bear")) == 2 and tab.count(css(".detour.token-water")) == 1
+  expect tab.texts(css(".bar.last small")) == ["22"]
+}
+
+test "an early bedtime hands tokens back, and says when they'd all fit" {
+  tab = open_tab("/")
+  tab.type("Bedtime", "10")
+  expect coins(tab, "spent") == [0, 2, 0] and coins(tab, "returned") == [2, 0, 1]
+  expect tab.texts(css(".refused"))
+    == ["2 handed back: no time before bed", "1 handed back: no time before bed"]
+  expect chords_in(tab, ".bar") == "C F G7 G7 C Am Dm G7 G7 C"
+  tab.click("Stay up until bar 16")
+  expect coins(tab, "returned") == [0, 0, 0] and tab.is_visible("Bedtime is bar 16")
+}
+
+test "time that the tokens can't fill is spent rocking, until bedtime is brought forward" {
+  tab = open_tab("/")
+  for token in ["water", "water", "story", "story"] { tab.click("Take a {token} token") }
+  expect tab.is_disabled("Take a water token")
+  expect reckoning(tab) == "8 bars of lullaby + 6 of stalling + 8 to spare, for rocking first"
+  expect tab.count(css(".rocking .bar")) == 8 and tab.texts(css(".bar.last small")) == ["22"]
+  tab.click("Go to bed at bar 14")
+  expect tab.count(css(".rocking")) == 0 and tab.texts(css(".bar.last small")) == ["14"]
+}
+
+test "there are at most four tokens of a kind" {
+  tab = open_tab("/")
+  for _ in 0..2 { tab.click("Give a water token") }
+  expect tab.is_disabled("Give a water token") and coins(tab, "spent") == [4, 2, 1]
+}
+
+test "a change brings back detours that were removed" {
+  tab = open_tab("/")
+  tab.click("Remove the detours")
+  tab.click("Give a bear token")
+  expect not tab.is_checked("Remove the detours") and tab.count(css(".detour")) == 6
+}
