@@ -18,3 +18,10 @@ pub fn Evening.plan(self) -> Plan {
 
   search.best_plan(@tune, @tokens, max(@bedtime, @tune.bars.size))
 }
+
+// How long a beat lasts, in milliseconds.
+pub fn Evening.beat_ms(self) -> Int {
+  claim result > 0
+
+  (if @tune.meter == :six { 30_000 } else { 60_000 }) / @tempo
+}

@@ -1,0 +1,52 @@
+import ./arrangement { arrange }
+import ./evening { Evening, fastest_tempo }
+import ./helpers { tune_of }
+import ./music { Pitch }
+import ./plan { Tokens }
+import ./score { expand }
+
+fn sound_of(evening: Evening) -> List<F32> {
+  render(arrange(expand(evening.plan()), evening.beat_ms()))
+}
+
+fn peak(samples: [F32]) -> F64 { samples.map(it => F64(it).abs()).max() else 0.0 }
+
+fn energy(samples: [F32]) -> F64 { samples.sum(it => F64(it) * F64(it)) }
+
+test "a note sounds at its pitch and its time, and fades to silence" {
+  sound = render([Strike { voice: :music_box, key: 69, at_ms: 500, until_ms: 4000, strength: 1.0 }])
+  expect peak(sound[..12_000]) == 0.0 and peak(sound[12_000..12_240]) > 0.1
+  expect peak(sound[sound.size - 100..]) < 0.001
+
+  var waves = 0
+  for i in 24_000..48_000 {
+    if sound[i - 1] < 0.0 and sound[i] >= 0.0 { waves += 1 }
+  }
+
+  expect waves == 440
+}
+
+test "the same bar is really softer each time that it's put off" {
+  set_time_limit(120s)
+  tune = tune_of("G:D-,C:C-,".repeat(3) + "G:D-,C:C-")
+  evening = Evening { tune, tokens: Tokens { story: 3 }, bedtime: 11, tempo: 60 }
+  sound = sound_of(evening)
+  bar = 2 * sample_rate
+  var energies = List<F64>()
+  for at, played in expand(evening.plan()) {
+    if at == 0 or played.opens_detour() { energies.push(energy(sound[at * bar..(at + 1) * bar])) }
+  }
+
+  expect energies.size == 4
+  for i in 1..4 { expect energies[i] < 0.8 * energies[i - 1] }
+}
+
+test "one note hammered as fast as it can be doesn't clip" {
+  set_time_limit(120s)
+  for pitch in Pitch.all {
+    notes = "{pitch.letter}".repeat(6)
+    tune = tune_of("F:{notes},G:{notes},C:{notes}")
+    expect peak(sound_of(Evening { tune, tokens: Tokens {}, bedtime: 3, tempo: fastest_tempo }))
+      < 1.0
+  }
+}
