@@ -1,7 +1,10 @@
 // A lullaby whose last chord a toddler puts off for as long as bedtime allows.
 import ./bargain { Bargain }
-import ./diagram { Diagram }
+import ./speaker { BrowserSpeaker, Speaker }
 import ./state
+import ./tonight { Tonight }
+
+with Speaker = BrowserSpeaker {}
 
 view Page() {
   <main class="dark">
@@ -12,19 +15,6 @@ view Page() {
       </p>
     </header>
     <Bargain plan={state.plan}/>
-    <section class="panel" aria-label="Tonight's lullaby">
-      <div class="toolbar">
-        <label>
-          <input
-            type="checkbox"
-            role="switch"
-            checked={state.hides_detours}
-            on.change={state.hide_detours(checked)}
-          />
-          "Remove the detours"
-        </label>
-      </div>
-      <Diagram score={state.score}/>
-    </section>
+    <Tonight/>
   </main>
 }

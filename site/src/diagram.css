@@ -6,6 +6,10 @@
   padding-bottom: 4px;
 }
 
+@media (prefers-reduced-motion: no-preference) {
+  .diagram { scroll-behavior: smooth }
+}
+
 .box {
   position: relative;
   display: flex;
@@ -48,7 +52,11 @@
   border-radius: 6px;
   background: rgb(8 8 26 / 0.45);
   color: var(--tint);
+  gap: 0;
+  transition: background-color 0.25s, box-shadow 0.25s;
 }
+
+.bar:hover { background: color-mix(in srgb, var(--tint) 22%, #14142e) }
 
 .bar small {
   color: var(--muted-foreground);
@@ -64,8 +72,14 @@
 }
 
 .bar.last {
-  background: var(--moon);
-  color: #2b2140;
+  --tint: var(--moon);
+  box-shadow: inset 0 0 0 1.5px var(--moon);
 }
 
-.bar.last small { color: inherit }
+.bar[aria-current] {
+  background: var(--tint);
+  box-shadow: 0 0 16px color-mix(in srgb, var(--tint) 70%, transparent);
+  color: #1a1633;
+}
+
+.bar.last small, .bar[aria-current] small { color: inherit }

@@ -1,19 +1,29 @@
 // Draws the score as boxes within boxes. A detour sits inside the lullaby, and one that stalls
 // another detour sits inside that.
+import browser
 import icons { Icon }
 import ./music { Bar, Pitch }
 import ./score { Played }
 import ./token_icon { TokenIcon }
 import ./words
 
-pub view Diagram(score: [Played]) {
+// `current` is the bar that's being heard, and `on.pick` is told of one that's pressed.
+pub view Diagram(score: [Played], current: Int?, on.pick: Int) {
+  task follow_the_music {
+    restart on current
+
+    if current is some(at) { center_on(at) }
+  }
+
   rocking = score.count(it => it.part == :rocking)
 
   <div class="diagram" id="diagram">
     if rocking > 0 {
       <div class="box rocking" role="group" aria-label="Rocking" style.flex-grow={rocking}>
         <span class="title"><Icon name={icons.rocking_chair}/><b>"Rocking"</b></span>
-        for at in 0..rocking { <BarCard score={score} at={at}/> }
+        for at in 0..rocking {
+          <BarCard score={score} at={at} current={current} on.pick={on.pick(value)}/>
+        }
       </div>
     }
     <div
@@ -25,17 +35,25 @@ pub view Diagram(score: [Played]) {
       <span class="title"><Icon name={icons.music}/><b>"The lullaby"</b></span>
       for at in rocking..score.size {
         if score[at].part is :lullaby(_) {
-          <BarCard score={score} at={at}/>
+          <BarCard score={score} at={at} current={current} on.pick={on.pick(value)}/>
         } else if score[at - 1].part is :lullaby(_) {
-          <DetourBox score={score} start={at}/>
+          <DetourBox score={score} start={at} current={current} on.pick={on.pick(value)}/>
         }
       }
     </div>
   </div>
 }
 
+// This scrolls only the diagram, since the parent may be looking at another part of the page.
+fn center_on(at: Int) {
+  frame = document.get_element_by_id("diagram") else return
+  bar = document.get_element_by_id("bar-{at}") else return
+  (outer, inner) = (frame.get_bounding_client_rect(), bar.get_bounding_client_rect())
+  frame.scroll_left += inner.x + inner.width / 2.0 - (outer.x + outer.width / 2.0)
+}
+
 // The detour that opens at `start`, with those that stall it.
-view DetourBox(score: [Played], start: Int) {
+view DetourBox(score: [Played], start: Int, current: Int?, on.pick: Int) {
   :detour(detour, _) = score[start].part else return
   end = start + detour.length()
   bars_inside = score[start..].find_where(it => it.part is :lullaby(_)) else 0
@@ -52,20 +70,33 @@ view DetourBox(score: [Played], start: Int) {
       if bars_inside > 1 { <b>{name}</b> }
       if bars_inside > 3 { <span>{words.effect_of(detour.token())}</span> }
     </span>
-    for at in start..end { <BarCard score={score} at={at}/> }
-    if score[end].opens_detour() { <DetourBox score={score} start={end}/> }
+    for at in start..end {
+      <BarCard score={score} at={at} current={current} on.pick={on.pick(value)}/>
+    }
+    if score[end].opens_detour() {
+      <DetourBox score={score} start={end} current={current} on.pick={on.pick(value)}/>
+    }
   </div>
 }
 
-view BarCard(score: [Played], at: Int) {
+view BarCard(score: [Played], at: Int, current: Int?, on.pick: Int) {
   played = score[at]
   is_last = at == score.size - 1
 
-  <div class="bar" class.last={is_last}>
+  // The Tab key stops only where the music starts, and where a detour does.
+  <button
+    id="bar-{at}"
+    class="plain bar"
+    class.last={is_last}
+    aria-label="Play from bar {at + 1}, {played.bar.chord.label}"
+    aria-current={if current == at { "true" }}
+    tabindex={if at == 0 or played.opens_detour() { 0 } else { -1 }}
+    on.click={on.pick(at)}
+  >
     <small>{at + 1}</small>
     <Melody bar={played.bar} loudness={played.loudness()}/>
     <b>{played.bar.chord.label}</b>
-  </div>
+  </button>
 }
 
 // The notes are dots, which shrink as the lullaby gets softer.

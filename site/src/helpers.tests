@@ -1,6 +1,7 @@
 import test_tabs { BrowserTab, css }
 import ./music { Bar, Pitch, everyday_chords }
 import ./notation
+import ./speaker { Speaker }
 import ./tune { Meter, Tune, most_bars }
 
 pub fn tune_of(text: Str) -> Tune { notation.read_tune(text) else panic("not a tune: {text}") }
@@ -35,3 +36,10 @@ fn Sketch.bar(self, chord: u8, notes: [Pitch?]) -> Bar {
 
 // The chords of the diagram's bars that match a selector.
 pub fn chords_in(tab: BrowserTab, bars: Str) -> Text { tab.texts(css("{bars} > b")).join(" ") }
+
+pub data FakeSpeaker {}
+
+pub FakeSpeaker is Speaker {
+  fn play(self, _samples: [F32]) -> Speaker.play { :playing }
+  fn hush(self) {}
+}

@@ -1,6 +1,6 @@
 // The evening that the page shows, and the ways to change it.
 import ./detours { Token }
-import ./evening { Evening }
+import ./evening { Evening, Tempo }
 import ./plan { Bedtime, TokenCount }
 import ./score { expand, without_detours }
 import ./songbook { Song, usual_tokens }
@@ -17,6 +17,8 @@ pub live score = if @hides_detours { without_detours(@expanded) } else { @expand
 pub fn set_tokens(token: Token, count: TokenCount) { change(it => it.tokens.set(token, count)) }
 
 pub fn set_bedtime(bedtime: Bedtime) { change(it => it.bedtime = bedtime) }
+
+pub fn set_tempo(tempo: Tempo) { @evening.tempo = tempo }
 
 // The detours come back at any change, or its effect couldn't be seen.
 fn change(make_change: fn(edit Evening)) {

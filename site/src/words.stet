@@ -1,6 +1,7 @@
 // What the page calls things.
 import ./detours { Token }
 import ./plan { Refusal }
+import ./score { Played }
 
 pub table name_of(token: Token) -> Str {
   :water => "Water"
@@ -25,4 +26,18 @@ pub table reason_for(refusal: Refusal) -> Str {
   :no_chord_fits  => "no opening chord fits"
   :every_way_used => "every way that fits is taken"
   :no_time        => "no time before bed"
+}
+
+// What's going on in a bar, musically.
+pub fn describe(played: Played, is_last: Bool) -> Text {
+  match played.part {
+    :rocking => "Rocking, with time to spare"
+    :lullaby(_) if is_last => "The home chord, at last"
+    :lullaby(_) => "The lullaby, as it was written"
+    :detour(detour, _) => match detour.way {
+      :surprise(chord) => "Water: {chord.label} turns up where C was due"
+      :repeat(span) => "Story: back {span.with_noun("bar", "bars")} for another approach"
+      :stretch(span) => "Bear: {span.with_noun("bar", "bars")} stretched into {2 * span}"
+    }
+  }
 }

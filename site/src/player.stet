@@ -1,0 +1,50 @@
+// Plays the score, and keeps track of the bar that's being heard.
+import ./arrangement { arrange }
+import ./speaker { Speaker }
+import ./state
+import ./synth
+
+pub type Phase = awake | singing(at: Int) | asleep
+
+pub var phase = Phase.awake
+
+// This is true if the browser wouldn't make a sound. The lullaby then goes by in silence.
+pub var is_silent = false
+
+// The score may get shorter a moment before the playing stops.
+pub live current_bar = if @phase is :singing(at) and at < state.score.size {
+  some(at)
+} else {
+  none
+}
+
+pub action play(from: Int) {
+  restart if running
+
+  (score, beat_ms) = (copy state.score, state.evening.beat_ms())
+  bar_time = Duration.from_ms(beat_ms * state.evening.tune.meter.beats)
+  @phase = :singing(from)
+  @is_silent = await Speaker.play(synth.render(arrange(score[from..], beat_ms))) is not :playing
+
+  // Each wait is measured from the start, so that late timers don't add up.
+  start = Clock.monotonic()
+  for at in from..score.size {
+    @phase = :singing(at)
+    await sleep(bar_time * (at - from + 1) - (Clock.monotonic() - start))
+  }
+
+  @phase = :asleep
+}
+
+pub fn stop() {
+  if play.running { Speaker.hush() }
+  play.stop()
+  @phase = :awake
+}
+
+// What's heard must never differ from what's shown.
+task stop_at_any_change {
+  restart on state.score, state.evening.tempo
+
+  stop()
+}

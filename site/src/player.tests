@@ -1,0 +1,72 @@
+import test_tabs { BrowserTab, css, open_tab, role, wait }
+import ./helpers { FakeSpeaker }
+
+with test_tabs, Speaker = FakeSpeaker {}
+
+// The first tune has three beats to a bar, at 100 a minute.
+const bar_time = 1800ms
+
+fn lit_bars(tab: BrowserTab) -> List<Text> { tab.texts(css(".bar[aria-current] small")) }
+
+fn caption(tab: BrowserTab) -> Text { tab.texts(css(".caption > *")).join(". ") }
+
+test "it plays through each detour, more and more softly, and gets home on the bedtime bar" {
+  tab = open_tab("/")
+  expect caption(tab) == "22 bars, 0:39. Press any bar to play from there"
+  tab.click("Play")
+  wait(100ms)
+  expect caption(tab) == "The lullaby, as it was written. Bar 1 of 22, at 100% volume"
+  wait(bar_time * 3)
+  expect caption(tab) == "Water: Am turns up where C was due. Bar 4 of 22, at 82% volume"
+  wait(bar_time * 2)
+  expect caption(tab) == "Story: back 2 bars for another approach. Bar 6 of 22, at 68% volume"
+  wait(bar_time * 15)
+  expect caption(tab) == "Bear: 3 bars stretched into 6. Bar 21 of 22, at 38% volume"
+  wait(bar_time)
+  expect caption(tab) == "The home chord, at last. Bar 22 of 22, at 38% volume"
+  expect lit_bars(tab) == ["22"]
+  wait(bar_time)
+  expect lit_bars(tab) == [] and tab.is_visible("Play")
+  expect Speaker.play.calls.size == 1 and Speaker.hush.calls.is_empty()
+}
+
+test "pressing a bar plays from there, even in the middle of playing" {
+  tab = open_tab("/")
+  tab.click("Play")
+  tab.click("Play from bar 21, G7")
+  wait(100ms)
+  expect lit_bars(tab) == ["21"]
+
+  // One bar is left before the last chord, which rings for 3.5 seconds and is then released.
+  expect Speaker.play.calls[1].args.samples.size == (1800 + 3500 + 160) * 24
+  wait(bar_time)
+  expect lit_bars(tab) == ["22"]
+}
+
+test "stopping, or changing what's played, hushes it" {
+  tab = open_tab("/")
+  tab.click("Play from bar 20, G7")
+  wait(100ms)
+  tab.click(each("Stop", "Give a bear token", "Remove the detours"))
+  expect Speaker.hush.calls.size == 1
+  wait(bar_time)
+  expect lit_bars(tab) == [] and tab.is_visible("Play")
+}
+
+test "a new tempo stops it, and sets the pace next time" {
+  tab = open_tab("/")
+  tab.click("Play")
+  tab.type("Tempo", "60")
+  expect Speaker.hush.calls.size == 1 and tab.is_visible("22 bars, 1:06")
+  tab.click("Play")
+  wait(5900ms)
+  expect lit_bars(tab) == ["2"]
+}
+
+test "a browser with no sound says so, and still shows the lullaby go by" {
+  tab = open_tab("/")
+  Speaker.play.answer_next(:unavailable)
+  tab.click("Play")
+  wait(2s)
+  expect tab.is_visible(role(:alert)) and lit_bars(tab) == ["2"]
+}

@@ -1,0 +1,66 @@
+// The expanded lullaby, with the controls that play it.
+import icons { Icon }
+import ./diagram { Diagram }
+import ./evening { fastest_tempo, slowest_tempo }
+import ./player
+import ./state
+import ./words
+
+pub view Tonight() {
+  <section class="panel" aria-label="Tonight's lullaby">
+    <div class="toolbar">
+      <PlayButton/>
+      <Caption/>
+      <label class="tempo">
+        "Tempo"
+        <input
+          type="range"
+          min={slowest_tempo}
+          max={fastest_tempo}
+          step="4"
+          value={state.evening.tempo}
+          on.input={state.set_tempo(value)}
+        />
+      </label>
+      <label>
+        <input
+          type="checkbox"
+          role="switch"
+          checked={state.hides_detours}
+          on.change={state.hide_detours(checked)}
+        />
+        "Remove the detours"
+      </label>
+    </div>
+    if player.is_silent {
+      <p class="alert warning" role="alert">
+        "This browser wouldn't make a sound, so you can only watch."
+      </p>
+    }
+    <Diagram score={state.score} current={player.current_bar} on.pick={player.play(value)}/>
+  </section>
+}
+
+view PlayButton() {
+  is_singing = player.current_bar is not none
+
+  <button class="play" on.click={if is_singing { player.stop() } else { player.play(0) }}>
+    if is_singing { <Icon name={icons.square}/>"Stop" } else { <Icon name={icons.play}/>"Play" }
+  </button>
+}
+
+view Caption() {
+  bars = state.score.size
+  seconds = bars * state.evening.tune.meter.beats * state.evening.beat_ms() / 1000
+
+  <p class="caption">
+    if player.current_bar is some(at) {
+      played = state.score[at]
+      <b>{words.describe(played, at == bars - 1)}</b>
+      <small>"Bar {at + 1} of {bars}, at {played.loudness()}% volume"</small>
+    } else {
+      <b>"{bars} bars, {seconds / 60}:{(seconds % 60).zero_pad(2)}"</b>
+      <small>"Press any bar to play from there"</small>
+    }
+  </p>
+}
