@@ -1,13 +1,32 @@
 // A lullaby whose last chord a toddler puts off for as long as bedtime allows.
+import widgets/shortcuts { Command }
 import ./bargain { Bargain }
+import ./editor { Editor }
 import ./speaker { BrowserSpeaker, Speaker }
 import ./state
 import ./tonight { Tonight }
 
 with Speaker = BrowserSpeaker {}
 
+type Shortcut = undo | redo
+
+const commands: List<Command<Shortcut>> = [
+  Command { id: :undo, label: "Undo", keys: "mod+z" },
+  Command { id: :redo, label: "Redo", keys: "mod+shift+z" },
+]
+
+var listener = shortcuts.Listener()
+
+fn press(event: KeyEvent) {
+  shortcut = @listener.press(event, commands) else return
+  match shortcut {
+    :undo => state.undo_edit()
+    :redo => state.redo_edit()
+  }
+}
+
 view Page() {
-  <main class="dark">
+  <main class="dark" on.keydown={press(event)}>
     <header>
       <h1>"Just One More Lullaby"</h1>
       <p class="muted">
@@ -16,5 +35,6 @@ view Page() {
     </header>
     <Bargain plan={state.plan}/>
     <Tonight/>
+    <Editor tune={state.evening.tune}/>
   </main>
 }

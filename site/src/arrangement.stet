@@ -1,5 +1,5 @@
 // Turns a score into notes for two instruments. A music box has the melody, and a harp the chords.
-import ./music { Chord, fifth, octave }
+import ./music { Chord, Pitch, fifth, octave }
 import ./score { Played }
 
 pub type Voice = music_box | harp
@@ -40,18 +40,14 @@ fn melody(played: Played, beat_ms: Int) -> List<Strike> {
   var strikes = List<Strike>()
   for beat, note in played.bar.notes {
     pitch = note else continue
-    at_ms = beat * beat_ms
-    strength = if beat == 0 { 1.0 } else { 0.85 }
-    strikes.push(Strike {
-      voice: :music_box,
-      key: pitch.key + octave,
-      at_ms,
-      until_ms: at_ms + ring_ms,
-      strength,
-    })
+    strikes.push(chime(pitch, beat * beat_ms, if beat == 0 { 1.0 } else { 0.85 }))
   }
 
   strikes
+}
+
+pub fn chime(pitch: Pitch, at_ms: Int, strength: F64) -> Strike {
+  Strike { voice: :music_box, key: pitch.key + octave, at_ms, until_ms: at_ms + ring_ms, strength }
 }
 
 // The harp strums the chord and then rocks between its notes, except while the phrase is stretched.
@@ -75,7 +71,7 @@ fn accompaniment(played: Played, beat_ms: Int) -> List<Strike> {
   strikes
 }
 
-fn strum(chord: Chord, until_ms: Int) -> List<Strike> {
+pub fn strum(chord: Chord, until_ms: Int) -> List<Strike> {
   var strikes: List<Strike> = [
     Strike { voice: :harp, key: bass_key(chord), at_ms: 0, until_ms, strength: 0.65 },
   ]

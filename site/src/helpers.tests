@@ -43,3 +43,19 @@ pub FakeSpeaker is Speaker {
   fn play(self, _samples: [F32]) -> Speaker.play { :playing }
   fn hush(self) {}
 }
+
+pub fn hole(bar: Int, beat: Int, pitch: Pitch) -> Text {
+  css("#beat-{bar - 1}-{beat - 1} [data-pitch={pitch.name}]")
+}
+
+// The notes that the editor shows in a bar, counting from 1.
+pub fn notes_in(tab: BrowserTab, bar: Int) -> Text {
+  beats = tab.count(css("[aria-label='Bar {bar}'] .beat"))
+  punched = List.filled_by(beats, beat => {
+    Pitch.all.first_where(
+      pitch => tab.count(css("#beat-{bar - 1}-{beat} .punched[data-pitch={pitch.name}]")) == 1
+    )
+  })
+
+  punched.map(note => "{note?.letter else '-'}").join("")
+}

@@ -1,5 +1,6 @@
 // Plays the score, and keeps track of the bar that's being heard.
-import ./arrangement { arrange }
+import ./arrangement { Strike, arrange, chime, strum }
+import ./music { Chord, Pitch }
 import ./speaker { Speaker }
 import ./state
 import ./synth
@@ -40,6 +41,17 @@ pub fn stop() {
   if play.running { Speaker.hush() }
   play.stop()
   @phase = :awake
+}
+
+pub fn try_note(pitch: Pitch) { try_out([chime(pitch, 0, 0.8)]) }
+
+pub fn try_chord(chord: Chord) { try_out(strum(chord, 1200)) }
+
+action try_out(strikes: List<Strike>) {
+  restart if running
+
+  stop()
+  _ = await Speaker.play(synth.render(strikes))
 }
 
 // What's heard must never differ from what's shown.

@@ -1,12 +1,15 @@
 // The evening that the page shows, and the ways to change it.
+import extra/undo
 import ./detours { Token }
 import ./evening { Evening, Tempo }
 import ./plan { Bedtime, TokenCount }
 import ./score { expand, without_detours }
 import ./songbook { Song, usual_tokens }
+import ./tune { Tune }
 
 pub var evening = Song.own.evening(usual_tokens)
 pub var hides_detours = false
+pub var history = undo.History<Tune>.new()
 
 pub live plan = @evening.plan()
 live expanded = expand(@plan)
@@ -19,6 +22,24 @@ pub fn set_tokens(token: Token, count: TokenCount) { change(it => it.tokens.set(
 pub fn set_bedtime(bedtime: Bedtime) { change(it => it.bedtime = bedtime) }
 
 pub fn set_tempo(tempo: Tempo) { @evening.tempo = tempo }
+
+pub fn change_tune(make_change: fn(edit Tune)) {
+  var changed = @evening.tune
+  make_change(edit changed)
+  if changed == @evening.tune { return }
+  @history.record(@evening.tune)
+  change(it => it.tune = changed)
+}
+
+pub fn undo_edit() {
+  var earlier = @evening.tune
+  if @history.undo(edit earlier) { change(it => it.tune = earlier) }
+}
+
+pub fn redo_edit() {
+  var later = @evening.tune
+  if @history.redo(edit later) { change(it => it.tune = later) }
+}
 
 // The detours come back at any change, or its effect couldn't be seen.
 fn change(make_change: fn(edit Evening)) {

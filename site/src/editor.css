@@ -1,0 +1,17 @@
+h2 { margin-inline-end: auto }
+
+.tools {
+  display: flex;
+  align-items: center;
+  gap: 0.4rem;
+  font-size: 0.9rem;
+  font-weight: 400;
+}
+
+.tools select { width: auto }
+
+.hint {
+  max-width: none;
+  color: var(--muted-foreground);
+  font-size: 0.85rem;
+}

@@ -1,0 +1,72 @@
+// Where the parent writes the lullaby.
+import icons { Icon }
+import ./roll { Roll }
+import ./state
+import ./tune { Meter, Tune, fewest_bars, most_bars }
+
+pub view Editor(tune: Tune) {
+  <section class="panel" aria-label="Write the lullaby">
+    <div class="toolbar">
+      <h2>"Write the lullaby"</h2>
+      <Shape tune={tune}/>
+      <div class="tools">
+        <button
+          class="icon ghost"
+          aria-label="Undo"
+          disabled={not state.history.can_undo()}
+          on.click={state.undo_edit()}
+        >
+          <Icon name={icons.undo_2}/>
+        </button>
+        <button
+          class="icon ghost"
+          aria-label="Redo"
+          disabled={not state.history.can_redo()}
+          on.click={state.redo_edit()}
+        >
+          <Icon name={icons.redo_2}/>
+        </button>
+      </div>
+    </div>
+    <p class="hint">
+      "Press a spot to put a note there, and again to take it away. The shaded rows suit the bar's chord."
+      <span class="wide-only">" You can also type A to G, and Space for a gap."</span>
+    </p>
+    <Roll tune={tune}/>
+  </section>
+}
+
+view Shape(tune: Tune) {
+  <label class="tools">
+    "Beats"
+    <select value={tune.meter} on.change={state.change_tune(it => it.set_meter(value))}>
+      for meter in Meter.all { <option value={meter.name}>{meter.label}</option> }
+    </select>
+  </label>
+  <div class="tools">
+    <button
+      class="icon ghost"
+      aria-label="Remove the last bar"
+      disabled={tune.bars.size == fewest_bars}
+      on.click={state.change_tune(it => it.remove_bar())}
+    >
+      <Icon name={icons.minus}/>
+    </button>
+    <span>"{tune.bars.size} bars"</span>
+    <button
+      class="icon ghost"
+      aria-label="Add a bar"
+      disabled={tune.bars.size == most_bars}
+      on.click={add_bar()}
+    >
+      <Icon name={icons.plus}/>
+    </button>
+  </div>
+}
+
+fn add_bar() {
+  state.change_tune(it => it.add_bar())
+  Window.scroll_into_view(
+    "beat-{state.evening.tune.last_index()}-{state.evening.tune.meter.beats - 1}"
+  )
+}

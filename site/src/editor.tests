@@ -1,0 +1,69 @@
+import test_tabs { BrowserTab, css, open_tab }
+import ./helpers { FakeSpeaker, chords_in, hole, notes_in }
+import ./speaker { Speaker }
+
+with test_tabs, Speaker = FakeSpeaker {}
+
+fn endings(tab: BrowserTab) -> List<Text> { tab.texts(css(".ending .number")) }
+
+test "a press puts a note on a beat and sounds it, and a second press takes it away" {
+  tab = open_tab("/")
+  expect notes_in(tab, 1) == "E-G"
+  tab.click(hole(1, 2, :high_c))
+  tab.click(hole(1, 3, :low_a))
+  expect notes_in(tab, 1) == "Eca" and Speaker.play.calls.size == 2
+  tab.click(hole(1, 2, :high_c))
+  expect notes_in(tab, 1) == "E-a" and Speaker.play.calls.size == 2
+}
+
+test "a melody can be typed, across bar lines" {
+  tab = open_tab("/")
+  tab.focus("Bar 1, beat 1")
+  for key in ["c", "b", "space", "d", "x", "up", "down", "down", "right", "backspace"] {
+    tab.press(key)
+  }
+
+  expect notes_in(tab, 1) == "Cb-" and notes_in(tab, 2) == "Db-"
+  expect tab.is_focused("Bar 2, beat 3")
+}
+
+test "the endings follow the notes and the chords, and the detours follow the endings" {
+  tab = open_tab("/")
+  expect endings(tab) == ["4 ending", "8 ending"]
+  tab.click(hole(4, 2, :f))
+  expect endings(tab) == ["8 ending"] and tab.count(css(".lullaby > .detour")) == 1
+  tab.type("Chord of bar 7", "Em")
+  expect endings(tab) == [] and tab.count(css(".detour")) == 0
+  expect chords_in(tab, ".lullaby .bar") == "C F G7 C Am Dm Em C"
+  expect tab.is_visible("1 handed back: the tune is never about to end")
+  expect tab.is_disabled("Chord of bar 8")
+}
+
+test "edits can be undone and redone, even a change of meter that drops notes" {
+  tab = open_tab("/")
+  expect tab.is_disabled("Undo")
+  tab.type("Beats", "2")
+  tab.click("Remove the last bar")
+  expect notes_in(tab, 3) == "BG" and tab.is_visible("7 bars")
+  tab.click("Undo")
+  tab.press("ctrl+z")
+  expect notes_in(tab, 3) == "BGF"
+    and tab.value("Chord of bar 7") == "g7"
+    and tab.is_disabled("Undo")
+  tab.click("Redo")
+  expect notes_in(tab, 3) == "BG"
+}
+
+test "a tune that outgrows its bedtime pushes bedtime to its last bar" {
+  tab = open_tab("/")
+  tab.type("Bedtime", "8")
+  tab.click("Add a bar")
+  expect tab.is_visible("Bedtime is bar 9") and tab.count(css(".bar")) == 9
+}
+
+test "the keyboard can still reach the melody after its cursor's bar is removed" {
+  tab = open_tab("/")
+  tab.focus("Bar 8, beat 3")
+  tab.click("Remove the last bar")
+  expect tab.attribute("Bar 7, beat 3", "tabindex") == "0"
+}

@@ -1,0 +1,113 @@
+.roll {
+  --row: 22px;
+  --top: 1.6rem;
+  display: flex;
+  gap: 3px;
+  overflow-x: auto;
+  padding-bottom: 6px;
+  scroll-padding-left: 3.5rem;
+}
+
+@media (pointer: coarse) {
+  .roll { --row: 28px }
+}
+
+.scale {
+  position: sticky;
+  left: 0;
+  z-index: 1;
+  display: grid;
+  flex: none;
+  grid-auto-rows: var(--row);
+  align-items: center;
+  padding: var(--top) 6px 0 0;
+  background: var(--card);
+  color: var(--muted-foreground);
+  font-size: 0.75rem;
+  text-align: end;
+}
+
+.measure {
+  flex: 1 0 0;
+  min-width: min-content;
+}
+
+.ending { --tint: var(--moon) }
+
+.number {
+  display: flex;
+  justify-content: space-between;
+  gap: 0.3rem;
+  min-width: 4.8rem;
+  height: var(--top);
+  padding-inline: 3px;
+  color: var(--muted-foreground);
+  font-size: 0.75rem;
+  white-space: nowrap;
+}
+
+.number span {
+  display: inline-flex;
+  align-items: baseline;
+  gap: 0.2rem;
+  color: var(--moon);
+}
+
+.number :global(svg) { translate: 0 1px }
+
+.beats {
+  display: flex;
+  overflow: hidden;
+  border-radius: 8px;
+  background: #14142e;
+}
+
+.beat {
+  flex: 1;
+  min-width: 26px;
+  outline-offset: -2px;
+}
+
+.beat + .beat { border-left: 1px solid var(--card) }
+
+.hole {
+  display: grid;
+  place-items: center;
+  height: var(--row);
+  cursor: pointer;
+}
+
+.hole.in-chord { background: color-mix(in srgb, var(--tint) 10%, transparent) }
+
+.hole::before {
+  width: 3px;
+  height: 3px;
+  border-radius: 50%;
+  background: var(--tint);
+  content: "";
+  opacity: 0.25;
+  transition: width 0.12s, height 0.12s;
+}
+
+.hole.punched::before {
+  width: 16px;
+  height: 16px;
+  box-shadow: 0 0 10px color-mix(in srgb, var(--tint) 60%, transparent);
+  opacity: 1;
+}
+
+@media (hover: hover) {
+  .hole:hover::before { width: 16px; height: 16px }
+}
+
+select {
+  width: 100%;
+  min-width: 0;
+  margin-top: 6px;
+  font-weight: 600;
+}
+
+select.clashes {
+  border: 1px dashed var(--destructive);
+  color: var(--destructive);
+}
