@@ -36,6 +36,8 @@ main {
   padding: 1.25rem clamp(0.75rem, 3vw, 2rem) 3rem;
 }
 
+:is(h1, h2, h3, p, ul) { margin: 0 }
+
 h1 {
   color: var(--moon);
   font-size: clamp(1.9rem, 4vw, 2.6rem);

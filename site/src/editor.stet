@@ -1,6 +1,10 @@
 // Where the parent writes the lullaby.
 import icons { Icon }
+import widgets/menus
+import ./findings { Findings }
+import ./harmony { harmonize }
 import ./roll { Roll }
+import ./songbook { Song }
 import ./state
 import ./tune { Meter, Tune, fewest_bars, most_bars }
 
@@ -8,6 +12,10 @@ pub view Editor(tune: Tune) {
   <section class="panel" aria-label="Write the lullaby">
     <div class="toolbar">
       <h2>"Write the lullaby"</h2>
+      <SongMenu/>
+      <button on.click={state.change_tune(it => harmonize(edit it))}>
+        <Icon name={icons.wand_sparkles}/>"Suggest chords"
+      </button>
       <Shape tune={tune}/>
       <div class="tools">
         <button
@@ -33,7 +41,24 @@ pub view Editor(tune: Tune) {
       <span class="wide-only">" You can also type A to G, and Space for a gap."</span>
     </p>
     <Roll tune={tune}/>
+    if tune.bars.any(bar => not bar.is_in_tune()) {
+      <p class="hint">
+        "A dashed chord doesn't hold its bar's first note. It will play, but no detour can open with it."
+      </p>
+    }
+    <Findings tune={tune}/>
   </section>
+}
+
+view SongMenu() {
+  <menus.Menu>
+    view label() { "Start from"<Icon name={icons.chevron_down}/> }
+    for song in Song.all {
+      <menus.MenuItem on.click={state.open(song.evening(state.evening.tokens))}>
+        {song.title}
+      </menus.MenuItem>
+    }
+  </menus.Menu>
 }
 
 view Shape(tune: Tune) {

@@ -67,3 +67,31 @@ test "the keyboard can still reach the melody after its cursor's bar is removed"
   tab.click("Remove the last bar")
   expect tab.attribute("Bar 7, beat 3", "tabindex") == "0"
 }
+
+test "each ending is listed with what fits there" {
+  tab = open_tab("/")
+  expect tab.texts(css(".findings li > *")) == [
+    "Bar 4: G7 → C", "surprise with Am", "repeat 1 or 2 bars", "stretch 1 or 2 bars",
+    "Bar 8: G7 → C", "surprise with A♭, Am or F", "repeat 1, 2 or 3 bars", "stretch 1, 2 or 3 bars",
+  ]
+}
+
+test "a bar that clashes can't open a detour, until a chord is suggested for it" {
+  tab = open_tab("/")
+  tab.click(hole(3, 1, :a))
+  expect tab.count(css(".clashes")) == 1 and tab.is_visible("repeat 2 bars")
+  tab.click("Suggest chords")
+  expect tab.count(css(".clashes")) == 0 and tab.value("Chord of bar 3") == "f"
+}
+
+test "starting from another song keeps the tokens, and Undo brings back the parent's own tune" {
+  tab = open_tab("/")
+  tab.click(hole(1, 2, :f))
+  tab.click("Give a bear token")
+  tab.click("Start from")
+  tab.click("Twinkle, Twinkle")
+  expect endings(tab) == ["4 ending", "8 ending", "20 ending", "24 ending"]
+  expect tab.is_visible("Bedtime is bar 38") and tab.count(css(".detour.token-bear")) == 2
+  tab.click("Undo")
+  expect notes_in(tab, 1) == "EFG"
+}

@@ -108,6 +108,6 @@ select {
 }
 
 select.clashes {
-  border: 1px dashed var(--destructive);
-  color: var(--destructive);
+  border: 1px dashed var(--warning);
+  color: var(--warning);
 }

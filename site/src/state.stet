@@ -31,6 +31,12 @@ pub fn change_tune(make_change: fn(edit Tune)) {
   change(it => it.tune = changed)
 }
 
+// Undo brings back the tune that this replaces.
+pub fn open(opened: Evening) {
+  change_tune(it => it = opened.tune)
+  change(it => it = opened)
+}
+
 pub fn undo_edit() {
   var earlier = @evening.tune
   if @history.undo(edit earlier) { change(it => it.tune = earlier) }

@@ -1,5 +1,5 @@
 // What the page calls things.
-import ./detours { Token }
+import ./detours { Token, Way }
 import ./plan { Refusal }
 import ./score { Played }
 
@@ -39,5 +39,27 @@ pub fn describe(played: Played, is_last: Bool) -> Text {
       :repeat(span) => "Story: back {span.with_noun("bar", "bars")} for another approach"
       :stretch(span) => "Bear: {span.with_noun("bar", "bars")} stretched into {2 * span}"
     }
+  }
+}
+
+// Sums up the ways in which one kind of token could be spent.
+pub fn list_ways(token: Token, ways: [Way]) -> Text {
+  choices = ways.map(way => match way {
+    :surprise(chord) => Text(chord.label)
+    :repeat(span) | :stretch(span) => "{span}"
+  })
+
+  [.., last] = choices else return "no opening chord fits"
+  either = if choices.size == 1 {
+    Text(last)
+  } else {
+    "{choices[..choices.size - 1].join(", ")} or {last}"
+  }
+
+  unit = if last == "1" { "bar" } else { "bars" }
+  match token {
+    :water => "surprise with {either}"
+    :story => "repeat {either} {unit}"
+    :bear => "stretch {either} {unit}"
   }
 }
