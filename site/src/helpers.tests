@@ -1,4 +1,5 @@
 import test_tabs { BrowserTab, css }
+import ./arrangement { Strike }
 import ./music { Bar, Pitch, everyday_chords }
 import ./notation
 import ./speaker { Speaker }
@@ -40,7 +41,7 @@ pub fn chords_in(tab: BrowserTab, bars: Str) -> Text { tab.texts(css("{bars} > b
 pub data FakeSpeaker {}
 
 pub FakeSpeaker is Speaker {
-  fn play(self, _samples: [F32]) -> Speaker.play { :playing }
+  fn play(self, _strikes: [Strike]) -> Speaker.play { :playing }
   fn hush(self) {}
 }
 

@@ -3,7 +3,6 @@ import ./arrangement { Strike, arrange, chime, strum }
 import ./music { Chord, Pitch }
 import ./speaker { Speaker }
 import ./state
-import ./synth
 
 pub type Phase = awake | singing(at: Int) | asleep
 
@@ -25,7 +24,7 @@ pub action play(from: Int) {
   (score, beat_ms) = (copy state.score, state.evening.beat_ms())
   bar_time = Duration.from_ms(beat_ms * state.evening.tune.meter.beats)
   @phase = :singing(from)
-  @is_silent = await Speaker.play(synth.render(arrange(score[from..], beat_ms))) is not :playing
+  @is_silent = await Speaker.play(arrange(score[from..], beat_ms)) is not :playing
 
   // Each wait is measured from the start, so that late timers don't add up.
   start = Clock.monotonic()
@@ -51,7 +50,7 @@ action try_out(strikes: List<Strike>) {
   restart if running
 
   stop()
-  _ = await Speaker.play(synth.render(strikes))
+  _ = await Speaker.play(strikes)
 }
 
 // What's heard must never differ from what's shown.

@@ -36,9 +36,8 @@ test "pressing a bar plays from there, even in the middle of playing" {
   tab.click("Play from bar 21, G7")
   wait(100ms)
   expect lit_bars(tab) == ["21"]
-
-  // One bar is left before the last chord, which rings for 3.5 seconds and is then released.
-  expect Speaker.play.calls[1].args.samples.size == (1800 + 3500 + 160) * 24
+  melody = Speaker.play.calls[1].args.strikes.filter(it => it.voice == :music_box)
+  expect melody.map(it => (it.at_ms, it.key)) == [(600, 74), (1800, 72)]
   wait(bar_time)
   expect lit_bars(tab) == ["22"]
 }

@@ -1,10 +1,11 @@
-// Plays samples through the browser. It's a port, so that a test can hear what's played.
+// Plays notes through the browser. It's a port, so that a test can hear what's played.
 import browser
+import ./arrangement { Strike }
 import ./synth { sample_rate }
 
 pub port Speaker {
-  // Replaces whatever is sounding, and returns as the samples begin.
-  play(samples: [F32]) within 3s -> playing | unavailable
+  // Replaces whatever is sounding, and returns as the notes begin.
+  play(strikes: [Strike]) within 10s -> playing | unavailable
   hush()
 }
 
@@ -15,11 +16,11 @@ var sounding: (AudioBufferSourceNode, GainNode)? = none
 pub data BrowserSpeaker {}
 
 pub BrowserSpeaker is Speaker {
-  fn play(self, samples: [F32]) -> Speaker.play {
+  fn play(self, strikes: [Strike]) -> Speaker.play {
     audio = audio_context() else return :unavailable
     await audio.resume() catch _ { return :unavailable }
     fade_out()
-    start(audio, samples)
+    start(audio, synth.render(strikes))
     :playing
   }
 
