@@ -36,6 +36,16 @@ main {
   padding: 1.25rem clamp(0.75rem, 3vw, 2rem) 3rem;
 }
 
+main > header { display: grid; gap: 0.35rem }
+
+@media (min-width: 60rem) {
+  main { grid-template-columns: minmax(0, 1fr) minmax(0, 1.15fr) }
+  main > * { grid-column: 1 / -1 }
+  main > header { grid-area: 1 / 1 }
+  main > .bargain { grid-area: 2 / 1 }
+  main > .nursery { grid-area: 1 / 2 / 3 }
+}
+
 :is(h1, h2, h3, p, ul) { margin: 0 }
 
 h1 {

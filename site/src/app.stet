@@ -2,6 +2,8 @@
 import widgets/shortcuts { Command }
 import ./bargain { Bargain }
 import ./editor { Editor }
+import ./nursery { Nursery }
+import ./player
 import ./speaker { BrowserSpeaker, Speaker }
 import ./state
 import ./tonight { Tonight }
@@ -33,8 +35,9 @@ view Page() {
         "Give a toddler tokens for putting off the last chord. It still arrives at bedtime."
       </p>
     </header>
-    <Bargain plan={state.plan}/>
+    <Nursery scene={player.scene}/>
     <Tonight/>
+    <Bargain plan={state.plan}/>
     <Editor tune={state.evening.tune}/>
   </main>
 }

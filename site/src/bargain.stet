@@ -8,7 +8,7 @@ import ./token_icon { TokenIcon }
 import ./words
 
 pub view Bargain(plan: Plan) {
-  <section class="panel" aria-label="Tokens and bedtime">
+  <section class="panel bargain" aria-label="Tokens and bedtime">
     <ul class="purse">
       for token in Token.all { <TokenRow plan={plan} token={token}/> }
     </ul>

@@ -1,12 +1,13 @@
 // Plays the score, and keeps track of the bar that's being heard.
 import ./arrangement { Strike, arrange, chime, strum }
 import ./music { Chord, Pitch }
+import ./scene { Scene, scene_at }
 import ./speaker { Speaker }
 import ./state
 
-pub type Phase = awake | singing(at: Int) | asleep
+type Phase = awake | singing(at: Int) | asleep
 
-pub var phase = Phase.awake
+var phase = Phase.awake
 
 // This is true if the browser wouldn't make a sound. The lullaby then goes by in silence.
 pub var is_silent = false
@@ -16,6 +17,12 @@ pub live current_bar = if @phase is :singing(at) and at < state.score.size {
   some(at)
 } else {
   none
+}
+
+pub live scene = match @current_bar {
+  some(at) => scene_at(state.score, at)
+  none if @phase == :asleep => scene_at(state.score, state.score.size - 1)
+  none => Scene {}
 }
 
 pub action play(from: Int) {

@@ -1,0 +1,37 @@
+import test_tabs { BrowserTab, css, open_tab, wait }
+import ./helpers { FakeSpeaker }
+import ./speaker { Speaker }
+
+with test_tabs, Speaker = FakeSpeaker {}
+
+fn clutter(tab: BrowserTab) -> List<Int> {
+  [".cup", ".book", ".bear"].map(thing => tab.count(css(".nursery {thing}")))
+}
+
+fn speech(tab: BrowserTab) -> List<Text> { tab.texts(css(".speech")) }
+
+test "the toddler asks for each thing in turn, and it's fetched" {
+  set_time_limit(120s)
+  tab = open_tab("/")
+  expect speech(tab) == ["I'm not even tired."] and clutter(tab) == [0, 0, 0]
+  tab.click("Play from bar 4, Am")
+  expect speech(tab) == ["Wait! I'm thirsty."] and clutter(tab) == [1, 0, 0]
+  tab.click("Play from bar 9, Am")
+  expect speech(tab) == [] and clutter(tab) == [1, 1, 0]
+  tab.click("Play from bar 13, G7")
+  expect speech(tab) == ["Not that cup. The other cup."] and clutter(tab) == [2, 1, 0]
+}
+
+test "the toddler falls asleep on the last chord, and wakes if the bargain changes" {
+  set_time_limit(120s)
+  tab = open_tab("/")
+  tab.click("Play from bar 21, G7")
+  wait(1700ms)
+  expect tab.count(css(".snore")) == 0
+  wait(200ms)
+  expect tab.count(css(".snore")) == 3
+  wait(5s)
+  expect tab.count(css(".snore")) == 3 and clutter(tab) == [2, 2, 1]
+  tab.click("Give a bear token")
+  expect speech(tab) == ["I'm not even tired."]
+}
