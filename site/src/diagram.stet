@@ -1,9 +1,9 @@
 // Draws the score as boxes within boxes. A detour sits inside the lullaby, and one that stalls
 // another detour sits inside that.
-import browser
 import icons { Icon }
 import ./music { Bar, Pitch }
 import ./score { Played }
+import ./scrolling
 import ./token_icon { TokenIcon }
 import ./words
 
@@ -12,7 +12,7 @@ pub view Diagram(score: [Played], current: Int?, on.pick: Int) {
   task follow_the_music {
     restart on current
 
-    if current is some(at) { center_on(at) }
+    if current is some(at) { scrolling.center("diagram", "bar-{at}") }
   }
 
   rocking = score.count(it => it.part == :rocking)
@@ -42,14 +42,6 @@ pub view Diagram(score: [Played], current: Int?, on.pick: Int) {
       }
     </div>
   </div>
-}
-
-// This scrolls only the diagram, since the parent may be looking at another part of the page.
-fn center_on(at: Int) {
-  frame = document.get_element_by_id("diagram") else return
-  bar = document.get_element_by_id("bar-{at}") else return
-  (outer, inner) = (frame.get_bounding_client_rect(), bar.get_bounding_client_rect())
-  frame.scroll_left += inner.x + inner.width / 2.0 - (outer.x + outer.width / 2.0)
 }
 
 // The detour that opens at `start`, with those that stall it.

@@ -3,6 +3,7 @@ import icons { Icon }
 import widgets/menus
 import ./findings { Findings }
 import ./harmony { harmonize }
+import ./player
 import ./roll { Roll }
 import ./songbook { Song }
 import ./state
@@ -12,6 +13,7 @@ pub view Editor(tune: Tune) {
   <section class="panel" aria-label="Write the lullaby">
     <div class="toolbar">
       <h2>"Write the lullaby"</h2>
+      <ListenButton/>
       <SongMenu/>
       <button on.click={state.change_tune(it => harmonize(edit it))}>
         <Icon name={icons.wand_sparkles}/>"Suggest chords"
@@ -48,6 +50,18 @@ pub view Editor(tune: Tune) {
     }
     <Findings tune={tune}/>
   </section>
+}
+
+view ListenButton() {
+  is_listening = player.rehearsed_bar is not none
+
+  <button on.click={if is_listening { player.stop() } else { player.rehearse() }}>
+    if is_listening {
+      <Icon name={icons.square}/>"Enough"
+    } else {
+      <Icon name={icons.ear}/>"Listen"
+    }
+  </button>
 }
 
 view SongMenu() {

@@ -2,10 +2,11 @@
 import ./arrangement { Strike, arrange, chime, strum }
 import ./music { Chord, Pitch }
 import ./scene { Scene, scene_at }
+import ./score { Played, without_detours }
 import ./speaker { Speaker }
 import ./state
 
-type Phase = awake | singing(at: Int) | asleep
+type Phase = awake | rehearsing(at: Int) | singing(at: Int) | asleep
 
 var phase = Phase.awake
 
@@ -19,33 +20,44 @@ pub live current_bar = if @phase is :singing(at) and at < state.score.size {
   none
 }
 
+pub live rehearsed_bar = if @phase is :rehearsing(at) { some(at) } else { none }
+
 pub live scene = match @current_bar {
   some(at) => scene_at(state.score, at)
   none if @phase == :asleep => scene_at(state.score, state.score.size - 1)
   none => Scene {}
 }
 
-pub action play(from: Int) {
+pub fn play(from: Int) { perform(state.score, from) }
+
+// Plays just the tune that the parent is writing.
+pub fn rehearse() { perform(without_detours(state.score), 0, is_rehearsal: true) }
+
+action perform(score: List<Played>, from: Int, is_rehearsal: Bool = false) {
   restart if running
 
-  (score, beat_ms) = (copy state.score, state.evening.beat_ms())
+  beat_ms = state.evening.beat_ms()
   bar_time = Duration.from_ms(beat_ms * state.evening.tune.meter.beats)
-  @phase = :singing(from)
+  reach(from, is_rehearsal)
   @is_silent = await Speaker.play(arrange(score[from..], beat_ms)) is not :playing
 
   // Each wait is measured from the start, so that late timers don't add up.
   start = Clock.monotonic()
   for at in from..score.size {
-    @phase = :singing(at)
+    reach(at, is_rehearsal)
     await sleep(bar_time * (at - from + 1) - (Clock.monotonic() - start))
   }
 
-  @phase = :asleep
+  @phase = if is_rehearsal { :awake } else { :asleep }
+}
+
+fn reach(at: Int, is_rehearsal: Bool) {
+  @phase = if is_rehearsal { :rehearsing(at) } else { :singing(at) }
 }
 
 pub fn stop() {
-  if play.running { Speaker.hush() }
-  play.stop()
+  if perform.running { Speaker.hush() }
+  perform.stop()
   @phase = :awake
 }
 

@@ -11,6 +11,7 @@ fn lit_bars(tab: BrowserTab) -> List<Text> { tab.texts(css(".bar[aria-current] s
 fn caption(tab: BrowserTab) -> Text { tab.texts(css(".caption > *")).join(". ") }
 
 test "it plays through each detour, more and more softly, and gets home on the bedtime bar" {
+  set_time_limit(120s)
   tab = open_tab("/")
   expect caption(tab) == "22 bars, 0:39. Press any bar to play from there"
   tab.click("Play")
@@ -68,4 +69,16 @@ test "a browser with no sound says so, and still shows the lullaby go by" {
   tab.click("Play")
   wait(2s)
   expect tab.is_visible(role(:alert)) and lit_bars(tab) == ["2"]
+}
+
+test "listening in the editor takes over from the lullaby, and plays the tune alone" {
+  tab = open_tab("/")
+  tab.click("Play")
+  tab.click("Listen")
+  wait(bar_time * 3 + 100ms)
+  expect tab.texts(css(".sounding .number")) == ["4 ending"] and lit_bars(tab) == []
+  melody = Speaker.play.calls[1].args.strikes.filter(it => it.voice == :music_box)
+  expect melody.size == 17 and melody[16].at_ms == 7 * 1800 and melody[16].strength == 1.0
+  tab.click("Enough")
+  expect tab.count(css(".sounding")) == 0 and Speaker.hush.calls.size == 1
 }

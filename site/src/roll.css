@@ -8,6 +8,10 @@
   scroll-padding-left: 3.5rem;
 }
 
+@media (prefers-reduced-motion: no-preference) {
+  .roll { scroll-behavior: smooth }
+}
+
 @media (pointer: coarse) {
   .roll { --row: 28px }
 }
@@ -61,6 +65,8 @@
   border-radius: 8px;
   background: #14142e;
 }
+
+.sounding .beats { background: color-mix(in srgb, var(--tint) 22%, #14142e) }
 
 .beat {
   flex: 1;

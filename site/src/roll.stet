@@ -3,6 +3,7 @@ import icons { Icon }
 import ./endings { is_ending }
 import ./music { Bar, Chord, Pitch, everyday_chords }
 import ./player
+import ./scrolling
 import ./state
 import ./tune { Tune }
 import ./typing { Spot, note_before, note_named, nudged }
@@ -12,6 +13,12 @@ var wanted_cursor = Spot { bar: 0, beat: 0 }
 live cursor = @wanted_cursor.moved(0, state.evening.tune)
 
 pub view Roll(tune: Tune) {
+  task follow_the_rehearsal {
+    restart on player.rehearsed_bar
+
+    if player.rehearsed_bar is some(at) { scrolling.center("roll", "beat-{at}-1") }
+  }
+
   <div class="roll" id="roll">
     <div class="scale" aria-hidden="true">
       for pitch in Pitch.all.reversed() { <span>{pitch.label}</span> }
@@ -21,6 +28,7 @@ pub view Roll(tune: Tune) {
         class="measure"
         role="group"
         aria-label="Bar {index + 1}"
+        class.sounding={player.rehearsed_bar == index}
         class.ending={is_ending(tune, index)}
       >
         <div class="number">
