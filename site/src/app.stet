@@ -1,12 +1,18 @@
 // A lullaby whose last chord a toddler puts off for as long as bedtime allows.
+import site
 import widgets/shortcuts { Command }
+import widgets/toasts
 import ./bargain { Bargain }
 import ./editor { Editor }
 import ./nursery { Nursery }
 import ./player
+import ./sharing { Sharing }
 import ./speaker { BrowserSpeaker, Speaker }
 import ./state
 import ./tonight { Tonight }
+
+// The site works from any folder.
+const config = site.Config { base: "./" }
 
 with Speaker = BrowserSpeaker {}
 
@@ -39,5 +45,7 @@ view Page() {
     <Tonight/>
     <Bargain plan={state.plan}/>
     <Editor tune={state.evening.tune}/>
+    <Sharing/>
+    <toasts.ToastList/>
   </main>
 }

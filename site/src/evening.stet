@@ -1,5 +1,6 @@
 // Everything that the parent chooses.
-import ./plan { Bedtime, Plan, Tokens }
+import ./notation
+import ./plan { Bedtime, Plan, TokenCount, Tokens }
 import ./search
 import ./tune { Tune }
 
@@ -25,3 +26,25 @@ pub fn Evening.beat_ms(self) -> Int {
 
   (if @tune.meter == :six { 30_000 } else { 60_000 }) / @tempo
 }
+
+// The evening as one word, for the browser's storage and for a link.
+pub fn Evening.code(self) -> Text {
+  Tokens { water, story, bear } = @tokens
+  "{notation.write_bars(@tune.bars)}~{water}~{story}~{bear}~{@bedtime}~{@tempo}"
+}
+
+pub fn Evening.from_code(code: Str) -> Evening? {
+  [tune, water, story, bear, bedtime, tempo] = code.split('~').list() else return none
+  Evening {
+    tune: try notation.read_tune(tune),
+    tokens: Tokens {
+      water: try count_in(water),
+      story: try count_in(story),
+      bear: try count_in(bear),
+    },
+    bedtime: try Bedtime.of(try bedtime.to_int()),
+    tempo: try Tempo.of(try tempo.to_int()),
+  }
+}
+
+fn count_in(text: Str) -> TokenCount? { TokenCount.of(try text.to_int()) }

@@ -63,6 +63,7 @@ view Beat(bar: Bar, spot: Spot) {
     for pitch in Pitch.all.reversed() {
       <div
         class="hole"
+        role="presentation"
         class.in-chord={bar.chord.holds(pitch)}
         class.punched={note == pitch}
         data-pitch={pitch.name}

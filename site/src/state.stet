@@ -1,4 +1,5 @@
 // The evening that the page shows, and the ways to change it.
+import storage
 import extra/undo
 import ./detours { Token }
 import ./evening { Evening, Tempo }
@@ -7,10 +8,14 @@ import ./score { expand, without_detours }
 import ./songbook { Song, usual_tokens }
 import ./tune { Tune }
 
-pub var evening = Song.own.evening(usual_tokens)
 pub var hides_detours = false
 pub var history = undo.History<Tune>.new()
 
+// Undo would erase what another tab has written, so it starts afresh when one does.
+live saved = storage.slot<Text>("evening", "", on.outside_change: @history.clear())
+
+pub live evening = Evening.from_code(@saved.value) else Song.own.evening(usual_tokens)
+pub live has_saved_work = not @saved.value.is_empty()
 pub live plan = @evening.plan()
 live expanded = expand(@plan)
 
@@ -21,7 +26,7 @@ pub fn set_tokens(token: Token, count: TokenCount) { change(it => it.tokens.set(
 
 pub fn set_bedtime(bedtime: Bedtime) { change(it => it.bedtime = bedtime) }
 
-pub fn set_tempo(tempo: Tempo) { @evening.tempo = tempo }
+pub fn set_tempo(tempo: Tempo) { @saved.set(Evening { ..@evening, tempo }.code()) }
 
 pub fn change_tune(make_change: fn(edit Tune)) {
   var changed = @evening.tune
@@ -49,9 +54,9 @@ pub fn redo_edit() {
 
 // The detours come back at any change, or its effect couldn't be seen.
 fn change(make_change: fn(edit Evening)) {
-  var changed = @evening
+  var changed = copy @evening
   make_change(edit changed)
-  @evening = changed
+  @saved.set(changed.code())
   @hides_detours = false
 }
 

@@ -1,0 +1,56 @@
+// Sends a lullaby to someone else as a link, and opens one that has come that way.
+import browser
+import icons { Icon }
+import router
+import widgets/dialog
+import widgets/toasts
+import ./evening { Evening }
+import ./state
+
+// A lullaby from a link, which waits here while the parent is asked about it.
+var offered: Evening? = none
+
+task open_link {
+  restart on router.fragment()
+
+  if router.fragment().is_empty() { return }
+  match Evening.from_code(router.fragment()) {
+    some(shared) if state.has_saved_work and shared != state.evening => @offered = shared
+    some(shared) => state.open(shared)
+    none => toasts.show("That link is damaged, so it wasn't opened.", kind: :error)
+  }
+
+  // If the link stayed in the address, a reload would open it again over later edits.
+  router.replace("/")
+}
+
+pub view Sharing() {
+  <footer class="toolbar">
+    <button on.click={await copy_link()}><Icon name={icons.link}/>"Copy a link"</button>
+    <small class="muted">"Your lullaby is kept in this browser."</small>
+  </footer>
+  if @offered is not none {
+    <dialog.Dialog aria-label="A shared lullaby" on.close={@offered = none}>
+      <h2>"Open the shared lullaby?"</h2>
+      <p>"It takes the place of the one that you have here."</p>
+      <footer class="toolbar">
+        <button on.click={@offered = none}>"Keep mine"</button>
+        <button
+          class="primary"
+          on.click={if @offered.take() is some(shared) { state.open(shared) }}
+        >
+          "Open it"
+        </button>
+      </footer>
+    </dialog.Dialog>
+  }
+}
+
+fn copy_link() {
+  link = "{window.origin}{window.location.pathname}#{state.evening.code()}"
+  if await Clipboard.write(link) {
+    toasts.show("Copied a link to this lullaby.", kind: :success)
+  } else {
+    toasts.show("This browser wouldn't copy the link.", kind: :error)
+  }
+}
