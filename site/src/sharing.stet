@@ -1,11 +1,14 @@
-// Sends a lullaby to someone else as a link, and opens one that has come that way.
+// Sends a lullaby to someone else as a link or a recording, and opens a link that has come.
 import browser
 import icons { Icon }
 import router
 import widgets/dialog
 import widgets/toasts
+import ./arrangement { arrange }
 import ./evening { Evening }
 import ./state
+import ./synth
+import ./wav
 
 // A lullaby from a link, which waits here while the parent is asked about it.
 var offered: Evening? = none
@@ -27,6 +30,7 @@ task open_link {
 pub view Sharing() {
   <footer class="toolbar">
     <button on.click={await copy_link()}><Icon name={icons.link}/>"Copy a link"</button>
+    <button on.click={download()}><Icon name={icons.download}/>"Download the sound"</button>
     <small class="muted">"Your lullaby is kept in this browser."</small>
   </footer>
   if @offered is not none {
@@ -53,4 +57,10 @@ fn copy_link() {
   } else {
     toasts.show("This browser wouldn't copy the link.", kind: :error)
   }
+}
+
+fn download() {
+  samples = synth.render(arrange(state.score, state.evening.beat_ms()))
+  file = Uint8Array(wav.encode(samples, synth.sample_rate))
+  Files.download(File([file], "lullaby.wav", type: "audio/wav"))
 }

@@ -59,3 +59,13 @@ test "the page still works when nothing can be saved" {
   tab.click(hole(2, 2, :b))
   expect notes_in(tab, 1) == "EFG" and notes_in(tab, 2) == "ABc"
 }
+
+test "the recording lasts until the last chord has died away" {
+  set_time_limit(120s)
+  tab = open_tab(shared)
+  tab.click("Download the sound")
+  file = tab.downloads()[0]
+
+  // Three bars of 1.5 seconds come before a chord of 3.66, at 48 bytes a millisecond.
+  expect file.name == "lullaby.wav" and file.body.size == 44 + (4500 + 3660) * 48
+}
