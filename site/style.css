@@ -2,17 +2,16 @@
 
 @palette { color: #8f86e8 }
 
-/* It's a page for bedtime, so it's always dark. */
+/* It's a page for bedtime, so on a screen it's always dark. */
 :root {
   color-scheme: dark;
-  --background: #12122b;
-  --card: #1b1b3a;
-  --popover: #24244a;
-  --secondary: #2a2a52;
-  --accent: #35356a;
-  --border: #33335e;
-  --foreground: #f1ecff;
-  --muted-foreground: #b0abd6;
+  --background: light-dark(white, #12122b);
+  --card: light-dark(white, #1b1b3a);
+  --popover: light-dark(white, #24244a);
+  --secondary: light-dark(white, #2a2a52);
+  --accent: light-dark(white, #2f2f5e);
+  --border: light-dark(white, #33335e);
+  --muted-foreground: light-dark(#55526e, #b0abd6);
   --radius: 10px;
   --font-size: 16px;
   --font-heading: "Iowan Old Style", "Palatino Linotype", Palatino, Georgia, serif;

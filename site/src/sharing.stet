@@ -24,7 +24,7 @@ task open_link {
   }
 
   // If the link stayed in the address, a reload would open it again over later edits.
-  router.replace("/")
+  router.replace("./")
 }
 
 pub view Sharing() {
