@@ -8,8 +8,8 @@
   --background: light-dark(white, #12122b);
   --card: light-dark(white, #1b1b3a);
   --popover: light-dark(white, #24244a);
-  --secondary: light-dark(white, #2a2a52);
-  --accent: light-dark(white, #2f2f5e);
+  --secondary: light-dark(white, #26264d);
+  --accent: light-dark(white, #2b2b58);
   --border: light-dark(white, #33335e);
   --muted-foreground: light-dark(#55526e, #b0abd6);
   --radius: 10px;

@@ -104,8 +104,13 @@ pub fn Detour.fits(self, tune: Tune) -> Bool {
   if not @is_at_an_ending(tune) { return false }
   before = tune.bars[@ending - 1].chord
 
-  // The chord that's already playing is no surprise.
-  @way != :surprise(before) and opening_fits(before, @bars(tune)[0])
+  opening_fits(before, @bars(tune)[0]) and match @way {
+    // The chord that's already playing is no surprise.
+    :surprise(chord) => chord != before
+    :repeat(_) => true
+    // The opening chord lasts two bars, and its first note may not come until the second.
+    :stretch(span) => tune.bars[@ending - span].is_in_tune()
+  }
 }
 
 // Every detour that fits the tune.
@@ -119,11 +124,23 @@ pub fn offers(tune: Tune) -> List<Detour> {
 
   var found = List<Detour>()
   for ending in 0..tune.bars.size {
-    for way in ways {
-      detour = Detour { ending, way }
-      if detour.fits(tune) { found.push(detour) }
+    invariant every earlier in 0..ending {
+      every way in ways {
+        if Detour { ending: earlier, way }.fits(tune) { found.has(Detour { ending: earlier, way }) }
+      }
     }
+
+    found.append(offers_at(tune, ending))
   }
 
   found
+}
+
+fn offers_at(tune: Tune, ending: Int) -> List<Detour> {
+  claim every detour in result { detour.fits(tune) }
+  claim every way in ways {
+    if Detour { ending, way }.fits(tune) { result.has(Detour { ending, way }) }
+  }
+
+  ways.map(way => Detour { ending, way }).filter(detour => detour.fits(tune))
 }

@@ -45,3 +45,7 @@ test "a detour can't go back to the home chord, to a note that clashes, or to be
   found = ways_that_fit("F:F-,C:EE,G:E-,C:DC")
   expect found == [:repeat(3), :stretch(3)]
 }
+
+test "a stretch can't hide a clash by pushing its first note into the next bar" {
+  expect ways_that_fit("G:-E,C:DC") == []
+}
