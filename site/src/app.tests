@@ -1,7 +1,7 @@
-import test_tabs { css, open_tab }
-import ./helpers { chords_in }
+import test_tabs { BrowserTab, css, open_tab, wait }
+import ./helpers { FakeSpeaker, chords_in }
 
-with test_tabs
+with test_tabs, Speaker = FakeSpeaker {}
 
 test "the diagram nests each detour inside the lullaby, or inside the detour that it stalls" {
   tab = open_tab("/")
@@ -19,4 +19,50 @@ test "removing the detours leaves the original, and they can be put back" {
   expect tab.count(css(".detour")) == 0
   tab.click("Remove the detours")
   expect tab.count(css(".bar")) == 22
+}
+
+test "the diagram draws each note at its beat and its pitch, and smaller as it gets softer" {
+  tab = open_tab("/#G:gd,C:e-~0~1~0~3~80")
+  dot = "#bar-0 circle:first-of-type"
+  expect tab.count(css(".bar circle")) == 5
+  expect (tab.attribute(css(dot), "cx"), tab.attribute(css(dot), "cy"))
+    == (some("29%"), some("92%"))
+  expect tab.attribute(css("#bar-1 circle:last-of-type"), "cx") == "71%"
+  expect tab.attribute(css("#bar-2 circle"), "cy") == "8%"
+  expect radius(tab, "#bar-2 circle") < radius(tab, dot)
+}
+
+fn radius(tab: BrowserTab, dot: Str) -> F64 {
+  tab.attribute(css(dot), "r")?.to_float() else panic("a dot has a radius")
+}
+
+test "the bedtime slider keeps up when a shorter song is opened" {
+  tab = open_tab("/")
+  for song in ["Twinkle, Twinkle", "Just One More"] {
+    tab.click("Start from")
+    tab.click(song)
+  }
+
+  expect tab.value("Bedtime") == "22"
+}
+
+test "the longest lullaby fits a phone, and its diagram follows the music" {
+  set_time_limit(120s)
+  tab = open_tab("/#{"F:AGFA,C:C---,".repeat(15)}G:DEFG,C:C---~4~4~4~80~60")
+  tab.set_reduced_motion(true)
+  tab.resize(360, 740)
+  expect not tab.overflows_horizontally(css("html"))
+  tab.click("Play")
+  wait(81s)
+  expect 150.0 < tab.bounding_box(css("#bar-20")).x < 180.0
+}
+
+test "nothing that's pressed at random takes the last chord off the bedtime bar" {
+  set_time_limit(300s)
+  tab = open_tab("/")
+  for _ in 0..8 {
+    tab.run_random_steps(10)
+    if tab.is_checked("Remove the detours") { tab.click("Remove the detours") }
+    expect tab.texts(css(".bar.last > *")).filter(it => it != "") == [tab.value("Bedtime"), "C"]
+  }
 }

@@ -1,3 +1,5 @@
+.bargain { container-type: inline-size }
+
 .purse {
   display: grid;
   gap: 0.6rem;
@@ -16,12 +18,12 @@
 
 .purse li > :first-child {
   display: grid;
-  flex: 1 1 13rem;
+  flex: 1 1 8rem;
   line-height: 1.3;
 }
 
 .purse b { color: var(--tint) }
-.purse small { color: var(--muted-foreground) }
+.purse small { color: var(--muted-foreground); font-size: 0.85rem }
 .purse .refused { color: var(--moon) }
 
 .stepper, .coins {
@@ -33,11 +35,11 @@
 .coin {
   display: grid;
   place-items: center;
-  width: 36px;
-  height: 36px;
+  width: clamp(26px, 7.2cqw, 36px);
+  aspect-ratio: 1;
   border-radius: 50%;
   background: rgb(8 8 26 / 0.45);
-  font-size: 1.1rem;
+  font-size: clamp(0.85rem, 3.6cqw, 1.1rem);
   transition: background-color 0.25s, rotate 0.25s;
 }
 
@@ -70,11 +72,13 @@
 
 .reckoning {
   display: flex;
-  flex-wrap: wrap;
   align-items: center;
   justify-content: space-between;
   gap: 0.25rem 0.5rem;
-  min-height: 2.25rem;
+  min-height: 2.4rem;
+  line-height: 1.3;
   color: var(--muted-foreground);
   font-size: 0.85rem;
 }
+
+.reckoning button { flex: none }

@@ -25,7 +25,7 @@ test "an early bedtime hands tokens back, and says when they'd all fit" {
   tab.type("Bedtime", "10")
   expect coins(tab, "spent") == [0, 2, 0] and coins(tab, "returned") == [2, 0, 1]
   expect tab.texts(css(".refused"))
-    == ["2 handed back: no time before bed", "1 handed back: no time before bed"]
+    == ["2 handed back: no time for it", "1 handed back: no time for it"]
   expect chords_in(tab, ".bar") == "C F G7 G7 C Am Dm G7 G7 C"
   tab.click("Stay up until bar 16")
   expect coins(tab, "returned") == [0, 0, 0] and tab.is_visible("Bedtime is bar 16")

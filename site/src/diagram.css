@@ -41,6 +41,11 @@
   white-space: nowrap;
 }
 
+.title.bedtime {
+  left: auto;
+  color: var(--moon);
+}
+
 .title b { margin-inline: 0.35em }
 
 .bar {

@@ -33,6 +33,9 @@ pub view Diagram(score: [Played], current: Int?, on.pick: Int) {
       style.flex-grow={score.size - rocking}
     >
       <span class="title"><Icon name={icons.music}/><b>"The lullaby"</b></span>
+      if score.size - rocking > 6 {
+        <span class="title bedtime"><b>"Last chord"</b><Icon name={icons.moon}/></span>
+      }
       for at in rocking..score.size {
         if score[at].part is :lullaby(_) {
           <BarCard score={score} at={at} current={current} on.pick={on.pick(value)}/>

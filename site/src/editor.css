@@ -1,4 +1,5 @@
-h2 { margin-inline-end: auto }
+.toolbar { column-gap: 0.6rem }
+.history { margin-inline-end: auto }
 
 .tools {
   display: flex;

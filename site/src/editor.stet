@@ -13,30 +13,13 @@ pub view Editor(tune: Tune) {
   <section class="panel" aria-label="Write the lullaby">
     <div class="toolbar">
       <h2>"Write the lullaby"</h2>
+      <History/>
       <ListenButton/>
       <SongMenu/>
       <button on.click={state.change_tune(it => harmonize(edit it))}>
         <Icon name={icons.wand_sparkles}/>"Suggest chords"
       </button>
       <Shape tune={tune}/>
-      <div class="tools">
-        <button
-          class="icon ghost"
-          aria-label="Undo"
-          disabled={not state.history.can_undo()}
-          on.click={state.undo_edit()}
-        >
-          <Icon name={icons.undo_2}/>
-        </button>
-        <button
-          class="icon ghost"
-          aria-label="Redo"
-          disabled={not state.history.can_redo()}
-          on.click={state.redo_edit()}
-        >
-          <Icon name={icons.redo_2}/>
-        </button>
-      </div>
     </div>
     <p class="hint">
       "Press a spot to put a note there, and again to take it away. The shaded rows suit the bar's chord."
@@ -50,6 +33,27 @@ pub view Editor(tune: Tune) {
     }
     <Findings tune={tune}/>
   </section>
+}
+
+view History() {
+  <div class="tools history">
+    <button
+      class="icon ghost"
+      aria-label="Undo"
+      disabled={not state.history.can_undo()}
+      on.click={state.undo_edit()}
+    >
+      <Icon name={icons.undo_2}/>
+    </button>
+    <button
+      class="icon ghost"
+      aria-label="Redo"
+      disabled={not state.history.can_redo()}
+      on.click={state.redo_edit()}
+    >
+      <Icon name={icons.redo_2}/>
+    </button>
+  </div>
 }
 
 view ListenButton() {

@@ -35,7 +35,7 @@ test "the endings follow the notes and the chords, and the detours follow the en
   tab.type("Chord of bar 7", "Em")
   expect endings(tab) == [] and tab.count(css(".detour")) == 0
   expect chords_in(tab, ".lullaby .bar") == "C F G7 C Am Dm Em C"
-  expect tab.is_visible("1 handed back: the tune is never about to end")
+  expect tab.is_visible("1 handed back: no ending to stall")
   expect tab.is_disabled("Chord of bar 8")
 }
 

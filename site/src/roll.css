@@ -2,7 +2,7 @@
   --row: 22px;
   --top: 1.6rem;
   display: flex;
-  gap: 3px;
+  gap: 6px;
   overflow-x: auto;
   padding-bottom: 6px;
   scroll-padding-left: 3.5rem;
@@ -40,8 +40,8 @@
 
 .number {
   display: flex;
-  justify-content: space-between;
-  gap: 0.3rem;
+  align-items: center;
+  gap: 0.5rem;
   min-width: 4.8rem;
   height: var(--top);
   padding-inline: 3px;
@@ -52,12 +52,10 @@
 
 .number span {
   display: inline-flex;
-  align-items: baseline;
+  align-items: center;
   gap: 0.2rem;
   color: var(--moon);
 }
-
-.number :global(svg) { translate: 0 1px }
 
 .beats {
   display: flex;

@@ -28,3 +28,8 @@ label { font-size: 0.9rem }
 }
 
 .tempo input { width: 6rem }
+
+/* There's room for a caption of three lines, so that the diagram doesn't jump as it plays. */
+@media (max-width: 40rem) {
+  .caption { align-content: center; min-height: 3.8rem }
+}

@@ -22,10 +22,10 @@ pub table excuse_for(token: Token) -> Str {
 }
 
 pub table reason_for(refusal: Refusal) -> Str {
-  :no_ending      => "the tune is never about to end"
-  :no_chord_fits  => "no opening chord fits"
-  :every_way_used => "every way that fits is taken"
-  :no_time        => "no time before bed"
+  :no_ending      => "no ending to stall"
+  :no_chord_fits  => "no chord fits"
+  :every_way_used => "every way is used"
+  :no_time        => "no time for it"
 }
 
 // What's going on in a bar, musically.
