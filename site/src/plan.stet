@@ -54,7 +54,7 @@ pub fn Plan.new(tune: Tune, tokens: Tokens, bedtime: Bedtime, wishes: [Detour]) 
 
   // A token is only handed back if there's no detour left that it could buy.
   claim every ending: Int {
-    every way in ways { not result.allows(Detour { ending, way }) }
+    every way in ways { result.has_excuse_to_skip(Detour { ending, way }) }
   }
 
   var plan = Plan { tune, tokens, bedtime, detours: [] }
@@ -67,6 +67,13 @@ pub fn Plan.new(tune: Tune, tokens: Tokens, bedtime: Bedtime, wishes: [Detour]) 
   }
 
   plan
+}
+
+spec fn Plan.has_excuse_to_skip(self, detour: Detour) -> Bool {
+  not detour.fits(@tune)
+    or @detours.has(detour)
+    or @detours.count(it => it.token() == detour.token()) == @tokens.count(detour.token())
+    or @tune.bars.size + @detours.sum(it => it.length()) + detour.length() > @bedtime
 }
 
 fn Plan.take_if_allowed(edit self, detour: Detour) {
