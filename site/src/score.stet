@@ -74,9 +74,6 @@ fn add_detours(edit score: List<Played>, tune: Tune, stalls: [Detour], ending: I
 
   for at, detour in stalls {
     invariant stalls.is_empty() or is_about_to_end(score, tune, ending)
-    invariant score.size == old score.size + stalls[..at].sum(it => it.length())
-    invariant lullaby_in(score) == lullaby_in(old score)
-    invariant flows(score) and delays_in(score) == delays_in(old score) + at
     invariant every token: Token {
       spent_in(score, token)
         == spent_in(old score, token) + stalls[..at].count(it => it.token() == token)

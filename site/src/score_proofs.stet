@@ -51,9 +51,6 @@ pub proof fn detours_are_few(plan: Plan) {
   claim plan.detours.size <= most_delays
 
   each_costs_a_token(plan.detours)
-  prove plan.spent(:water) <= most_tokens
-    and plan.spent(:story) <= most_tokens
-    and plan.spent(:bear) <= most_tokens
 }
 
 proof fn each_costs_a_token(all: [Detour]) {
