@@ -1,5 +1,6 @@
 import test_tabs { BrowserTab, css, open_tab }
 import ./helpers { FakeSpeaker, chords_in, hole, notes_in }
+import ./music { Pitch }
 import ./speaker { Speaker }
 
 with test_tabs, Speaker = FakeSpeaker {}
@@ -94,4 +95,17 @@ test "starting from another song keeps the tokens, and Undo brings back the pare
   expect tab.is_visible("Bedtime is bar 38") and tab.count(css(".detour.token-bear")) == 2
   tab.click("Undo")
   expect notes_in(tab, 1) == "EFG"
+}
+
+test "the shaded rows are the notes of the bar's chord" {
+  tab = open_tab("/")
+  shaded =
+    Pitch.all.filter(pitch => tab.count(css("#beat-1-0 .in-chord[data-pitch={pitch.name}]")) == 1)
+  expect shaded == [:low_a, :c, :f, :a, :high_c]
+}
+
+test "six quick beats take as long as three" {
+  tab = open_tab("/")
+  tab.type("Beats", "6 quick")
+  expect tab.is_visible("22 bars, 0:39")
 }

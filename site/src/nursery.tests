@@ -35,3 +35,9 @@ test "the toddler falls asleep on the last chord, and wakes if the bargain chang
   tab.click("Give a bear token")
   expect speech(tab) == ["I'm not even tired."]
 }
+
+test "the lamp is as bright as the lullaby is loud" {
+  tab = open_tab("/")
+  tab.click("Play from bar 12, A♭")
+  expect (tab.attribute(css(".lamplight"), "style") else "").contains("opacity: 0.56")
+}
