@@ -1,11 +1,19 @@
 import test_tabs { BrowserTab, css }
 import ./arrangement { Strike }
+import ./evening { Evening }
 import ./music { Bar, Pitch, everyday_chords }
 import ./notation
 import ./speaker { Speaker }
 import ./tune { Meter, Tune, most_bars }
 
 pub fn tune_of(text: Str) -> Tune { notation.read_tune(text) else panic("not a tune: {text}") }
+
+pub fn evening_of(code: Str) -> Evening {
+  Evening.from_code(code) else panic("not an evening: {code}")
+}
+
+// A short tune on which all twelve tokens are spent.
+pub fn fullest_evening() -> Evening { evening_of("F:AF,G:DB,C:C-,F:FA,G7:GD,C:C-~4~4~4~32~120") }
 
 // Random bars seldom make a lullaby, so generated tests draw one of these and build a tune from it.
 pub data Sketch { meter: Meter, bars: List<SketchedBar> }

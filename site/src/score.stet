@@ -31,6 +31,16 @@ pub fn expand(plan: Plan) -> List<Played> {
   claim flows(result)
   claim every played in result { 0 <= played.delays <= most_delays }
 
+  // It starts at full volume, gets softer wherever a detour begins, and changes nowhere else.
+  claim result[0].loudness() == 100
+  claim every at in 1..result.size {
+    if result[at].opens_detour() {
+      result[at].loudness() < result[at - 1].loudness()
+    } else {
+      result[at].loudness() == result[at - 1].loudness()
+    }
+  }
+
   // Every token is either heard or handed back.
   claim every token: Token {
     spent_in(result, token) + plan.handed_back(token) == plan.tokens.count(token)
@@ -107,6 +117,9 @@ fn delays_in(score: [Played]) -> Int { score.last()?.delays else 0 }
 
 // The bars of the lullaby itself, with nothing to delay them.
 pub fn without_detours(score: [Played]) -> List<Played> {
+  claim result.map(it => it.bar) == lullaby_in(score)
+  claim every played in result { played.part is :lullaby(_) and played.loudness() == 100 }
+
   score.filter(it => it.part is :lullaby(_)).map(it => Played { ..it, delays: 0 })
 }
 
@@ -116,4 +129,16 @@ const loudness_steps = [100, 82, 68, 56, 46, 38, 32, 27, 23, 19, 16, 14, 12]
 // Each delay makes it softer, and it's never too soft to hear.
 claim every delays in 0..most_delays { loudness_steps[delays] > loudness_steps[delays + 1] >= 10 }
 
-pub fn Played.loudness(self) -> Int { loudness_steps[@delays] }
+pub fn Played.loudness(self) -> Int {
+  require 0 <= @delays <= most_delays
+  claim never panics
+  claim 10 <= result <= 100 and (result == 100) == (@delays == 0)
+
+  loudness_steps[@delays]
+}
+
+// A delay that's too slight to hear would be none, so each takes off at least a tenth.
+pub proof fn each_delay_is_heard(earlier: Played, later: Played) {
+  require 0 <= earlier.delays < later.delays <= most_delays
+  claim 10 * later.loudness() <= 9 * earlier.loudness()
+}

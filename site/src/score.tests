@@ -1,4 +1,4 @@
-import ./helpers { tune_of }
+import ./helpers { fullest_evening, tune_of }
 import ./notation { write_bars }
 import ./plan { Tokens }
 
@@ -20,6 +20,11 @@ test "detours go before their endings, and a spare bar goes first" {
 
 test "the lullaby gets softer as each detour begins, and stays so" {
   expect sample().map(it => it.loudness()) == [100, 100, 82, 82, 82, 82, 68, 68, 56, 56, 56]
+}
+
+test "the twelfth delay still makes it softer" {
+  openings = expand(fullest_evening().plan()).filter(it => it.opens_detour())
+  expect openings.map(it => it.loudness()) == [82, 68, 56, 46, 38, 32, 27, 23, 19, 16, 14, 12]
 }
 
 test "without its detours it's the original, at full voice" {
