@@ -3,7 +3,8 @@ import ./detours { Detour, Token, opening_fits }
 import ./music { Bar, home }
 import ./plan { Plan, most_tokens }
 import ./score_proofs {
-  delays_only_grow, detours_are_few, flows, is_about_to_end, lullaby_in, one_more_ending, spent_in,
+  delays_only_grow, detours_are_few, flows, is_about_to_end, is_due, is_what_it_says, lullaby_in,
+  one_more_ending, runs_in_order, spent_in, times_heard,
 }
 import ./tune { Tune }
 
@@ -26,6 +27,18 @@ pub fn expand(plan: Plan) -> List<Played> {
 
   // Removing all the detours leaves the original lullaby.
   claim without_detours(result).map(it => it.bar) == plan.tune.bars
+
+  // The spare bars are rocked before the lullaby starts, on the home chord and with no melody.
+  claim every at, played in result { (played.part == :rocking) == (at < plan.spare_bars()) }
+  claim every played in result { is_what_it_says(played, plan.tune) }
+
+  // Each detour is played whole, just before the ending that it stalls.
+  claim runs_in_order(result)
+
+  // The detours that are heard are the plan's, once each.
+  claim every detour: Detour {
+    times_heard(result, detour) == plan.detours.count(it => it == detour)
+  }
 
   // Each detour's opening chord fits the bar that's really heard before it, and adds one delay.
   claim flows(result)
@@ -56,6 +69,10 @@ pub fn expand(plan: Plan) -> List<Played> {
     invariant index == 0 or score[score.size - 1].bar == plan.tune.bars[index - 1]
     invariant lullaby_in(score) == plan.tune.bars[..index]
     invariant flows(score) and delays_in(score) == done.size
+    invariant runs_in_order(score) and is_due(score, index)
+    invariant every at, played in score { (played.part == :rocking) == (at < plan.spare_bars()) }
+    invariant every played in score { is_what_it_says(played, plan.tune) }
+    invariant every detour: Detour { times_heard(score, detour) == done.count(it => it == detour) }
     invariant every token: Token {
       spent_in(score, token) == done.count(it => it.token() == token)
     }
@@ -75,7 +92,18 @@ pub fn expand(plan: Plan) -> List<Played> {
 fn add_detours(edit score: List<Played>, tune: Tune, stalls: [Detour], ending: Int) {
   proved require every detour in stalls { detour.ending == ending and detour.fits(tune) }
   proved require flows(score) and (stalls.is_empty() or is_about_to_end(score, tune, ending))
+  proved require runs_in_order(score) and is_due(score, ending)
   claim score.size == old score.size + stalls.sum(it => it.length())
+  claim score[..old score.size] == old score
+  claim every played in score[old score.size..] {
+    played.part != :rocking and is_what_it_says(played, tune)
+  }
+
+  claim runs_in_order(score) and is_due(score, ending)
+  claim every detour: Detour {
+    times_heard(score, detour) == times_heard(old score, detour) + stalls.count(it => it == detour)
+  }
+
   claim lullaby_in(score) == lullaby_in(old score)
   claim flows(score) and delays_in(score) == delays_in(old score) + stalls.size
   claim every token: Token {
@@ -84,6 +112,11 @@ fn add_detours(edit score: List<Played>, tune: Tune, stalls: [Detour], ending: I
 
   for at, detour in stalls {
     invariant stalls.is_empty() or is_about_to_end(score, tune, ending)
+    invariant every other: Detour {
+      times_heard(score, other)
+        == times_heard(old score, other) + stalls[..at].count(it => it == other)
+    }
+
     invariant every token: Token {
       spent_in(score, token)
         == spent_in(old score, token) + stalls[..at].count(it => it.token() == token)
@@ -96,6 +129,21 @@ fn add_detours(edit score: List<Played>, tune: Tune, stalls: [Detour], ending: I
 fn add_detour(edit score: List<Played>, detour: Detour, bars: [Bar]) {
   proved require flows(score) and score.size > 0 and bars.size > 0
   proved require opening_fits(score[score.size - 1].bar.chord, bars[0])
+  proved require runs_in_order(score)
+    and is_due(score, detour.ending)
+    and bars.size == detour.length()
+  claim score[..old score.size] == old score
+  claim every at in old score.size..score.size {
+    score[at].bar == bars[at - old score.size]
+      and score[at].part == :detour(detour, at - old score.size)
+  }
+
+  claim runs_in_order(score) and is_due(score, detour.ending)
+  claim every other: Detour {
+    times_heard(score, other)
+      == times_heard(old score, other) + (if other == detour { 1 } else { 0 })
+  }
+
   claim score.size == old score.size + bars.size
     and score[score.size - 1].bar == bars[bars.size - 1]
   claim lullaby_in(score) == lullaby_in(old score)

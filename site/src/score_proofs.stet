@@ -1,8 +1,8 @@
 // The terms that the claims in score.stet are written in, and the lemmas that prove them.
 import ./detours { Detour, Token, opening_fits }
-import ./music { Bar }
+import ./music { Bar, home }
 import ./plan { Plan, most_tokens }
-import ./score { Played, most_delays }
+import ./score { Part, Played, most_delays }
 import ./tune { Tune }
 
 // The score starts with no delays, and each bar follows from the one before it.
@@ -17,6 +17,50 @@ spec fn follows(before: Played, next: Played) -> Bool {
   } else {
     next.delays == before.delays
   }
+}
+
+// The bar has the chord and the notes of the part that it's labeled with.
+pub spec fn is_what_it_says(played: Played, tune: Tune) -> Bool {
+  played.bar.notes.size == tune.meter.beats and match played.part {
+    :rocking => played.bar.chord == home and every note in played.bar.notes { note is none }
+    :lullaby(index) => 0 <= index < tune.bars.size and played.bar == tune.bars[index]
+    :detour(detour, step) =>
+      detour.fits(tune) and 0 <= step < detour.length() and played.bar == detour.bars(tune)[step]
+  }
+}
+
+pub spec fn runs_in_order(score: [Played]) -> Bool {
+  (score.is_empty() or may_come_after(:rocking, score[0].part))
+    and every i in 1..score.size { may_come_after(score[i - 1].part, score[i].part) }
+}
+
+// Once a detour has begun, nothing cuts in. It begins only when its ending is due, and leaves that
+// ending still due.
+spec fn may_come_after(before: Part, next: Part) -> Bool {
+  match next {
+    :rocking => before == :rocking
+    :lullaby(index) => leads_to(before, index)
+    :detour(detour, 0) => leads_to(before, detour.ending)
+    :detour(detour, step) =>
+      before is :detour(same, earlier) and same == detour and earlier + 1 == step
+  }
+}
+
+// Whether the tune's bar of this index would be next, if nothing stalled it.
+spec fn leads_to(part: Part, index: Int) -> Bool {
+  match part {
+    :rocking => index == 0
+    :lullaby(sung) => index == sung + 1
+    :detour(detour, step) => index == detour.ending and step == detour.length() - 1
+  }
+}
+
+pub spec fn is_due(score: [Played], index: Int) -> Bool {
+  if score.is_empty() { index == 0 } else { leads_to(score[score.size - 1].part, index) }
+}
+
+pub spec fn times_heard(score: [Played], detour: Detour) -> Int {
+  score.count(it => it.part == :detour(detour, 0))
 }
 
 pub spec fn lullaby_in(score: [Played]) -> [Bar] {
@@ -40,6 +84,11 @@ pub proof fn one_more_ending(all: [Detour], index: Int) {
   spec here = all.filter(it => it.ending == index)
   spec after = all.filter(it => it.ending < index + 1)
   claim after.size == before.size + here.size
+  claim every detour: Detour {
+    after.count(it => it == detour)
+      == before.count(it => it == detour) + here.count(it => it == detour)
+  }
+
   claim after.sum(it => it.length()) == before.sum(it => it.length()) + here.sum(it => it.length())
   claim every token: Token {
     after.count(it => it.token() == token)
