@@ -28,8 +28,9 @@ It's written in Stet, whose pages are experimental. It has only been tried in Ch
   earlier bedtime. **Remove the detours** takes the rocking away too.
 - **An ending** is a bar of C after G, G7 or F, in which the melody rests on a note of the chord for
   more than half the bar, or runs out.
-- **An opening chord fits** if it can follow the chord before it (`can_follow` in detours.stet), and
-  holds the first note that's sung over it. The home chord never fits.
+- **An opening chord fits** if it can follow the chord before it, and holds the first note that's
+  sung over it. Dm, F, G, G7, Am and A♭ can follow G, G7 or F. Em and E♭ can follow only G, and Fm
+  only F. There are no other pairs, so the home chord never fits.
 - **Nesting.** Each detour stops one step from home, so the next can stall it in turn. The diagram
   draws that one inside it. No ending is stalled twice in the same way.
 - **Limits.** A tune is in C, has 2 to 32 bars with one chord in each, and ends on C. There are up to

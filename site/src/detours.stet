@@ -90,6 +90,16 @@ pub table can_follow(before: Chord, opening: Chord) -> Bool {
   _               | _                   => false
 }
 
+// These are all the pairs, as README.md lists them.
+claim every before: Chord, opening: Chord {
+  can_follow(before, opening) == match before {
+    :g => opening is :d_minor | :e_minor | :f | :g | :g7 | :a_minor | :a_flat | :e_flat
+    :g7 => opening is :d_minor | :f | :g | :g7 | :a_minor | :a_flat
+    :f => opening is :d_minor | :f | :g | :g7 | :a_minor | :a_flat | :f_minor
+    else => false
+  }
+}
+
 // A detour that opened on the home chord would end the song that it's meant to prolong.
 claim every before: Chord { not can_follow(before, home) }
 claim every before: Chord, opening: Chord { leads_home(before) or not can_follow(before, opening) }

@@ -41,6 +41,12 @@ test "a surprise chord has to follow from the chord before, and differ from it" 
   expect surprises("G7:D-,C:G-") == []
 }
 
+test "a detour can go back to Em from G, but not from G7 or F" {
+  expect ways_that_fit("Em:E-,G:D-,C:DC") == [:repeat(1), :repeat(2), :stretch(1), :stretch(2)]
+  expect ways_that_fit("Em:E-,G7:D-,C:DC") == [:repeat(1), :stretch(1)]
+  expect ways_that_fit("Em:E-,F:A-,C:DC") == [:repeat(1), :stretch(1)]
+}
+
 test "a detour can't go back to the home chord, to a note that clashes, or to before the start" {
   found = ways_that_fit("F:F-,C:EE,G:E-,C:DC")
   expect found == [:repeat(3), :stretch(3)]

@@ -1,5 +1,5 @@
 // The places where a tune is about to end.
-import ./music { Bar, Chord, home }
+import ./music { Bar, Chord, home, is_spelled_with }
 import ./tune { Tune }
 
 // These are the chords that make the ear expect home.
@@ -7,14 +7,29 @@ pub fn leads_home(chord: Chord) -> Bool { chord is :g | :g7 | :f }
 
 // Whether the bar begins on a note of its chord, which then rings for more than half of it.
 fn comes_to_rest(bar: Bar) -> Bool {
+  claim result == rests_on_its_chord(bar)
+
   if bar.notes.is_empty() or bar.notes[0] is none { return false }
   bar.is_in_tune()
     and bar.notes[1..min(bar.notes.size / 2 + 1, bar.notes.size)].all(note => note is none)
 }
 
+spec fn rests_on_its_chord(bar: Bar) -> Bool {
+  bar.notes.size > 0
+    and bar.notes[0] is some(pitch)
+    and is_spelled_with(bar.chord, pitch)
+    and every beat in 1..bar.notes.size { bar.notes[beat] is none or 2 * beat > bar.notes.size }
+}
+
 // An ending is a bar of the home chord that the bar before leads to, and in which the melody either
 // rests or runs out.
 pub fn is_ending(tune: Tune, index: Int) -> Bool {
+  claim result
+    == (1 <= index < tune.bars.size
+      and tune.bars[index].chord == :c
+      and tune.bars[index - 1].chord is :f | :g | :g7
+      and (index + 1 == tune.bars.size or rests_on_its_chord(tune.bars[index])))
+
   0 < index < tune.bars.size
     and tune.bars[index].chord == home
     and leads_home(tune.bars[index - 1].chord)

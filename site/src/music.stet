@@ -42,8 +42,23 @@ pub const everyday_chords: List<Chord> = [:c, :d_minor, :e_minor, :f, :g, :g7, :
 
 // Whether the pitch is one of the chord's own notes, in any octave.
 pub fn Chord.holds(self, pitch: Pitch) -> Bool {
+  claim result == is_spelled_with(self, pitch)
+
   above_root = (pitch.key - @root) % octave
   above_root == 0 or above_root == @third or above_root == fifth or above_root == @top
+}
+
+// The chords as a musician spells them. A melody has no flats, so those are left out.
+pub spec fn is_spelled_with(chord: Chord, pitch: Pitch) -> Bool {
+  match pitch {
+    :c | :high_c => chord is :c | :f | :a_minor | :f_minor | :a_flat
+    :d | :high_d => chord is :d_minor | :g | :g7
+    :e | :high_e => chord is :c | :e_minor | :a_minor
+    :f => chord is :d_minor | :f | :g7 | :f_minor
+    :low_g | :g => chord is :c | :e_minor | :g | :g7 | :e_flat
+    :low_a | :a => chord is :d_minor | :f | :a_minor
+    :low_b | :b => chord is :e_minor | :g | :g7
+  }
 }
 
 // A bar has one chord, and a note or a gap on each beat. As in a music box, a note rings on through
@@ -56,6 +71,9 @@ pub fn Bar.empty(chord: Chord, beats: Size) -> Bar {
 
 pub fn Bar.first_note(self) -> Pitch? {
   claim (result is none) == (every note in @notes { note is none })
+  claim every beat, note in @notes {
+    if is_first_sung(self, beat) { result == note }
+  }
 
   for note in @notes {
     if note is not none { return note }
@@ -64,8 +82,19 @@ pub fn Bar.first_note(self) -> Pitch? {
   none
 }
 
+// Whether the bar has a note on this beat, and none before it.
+pub spec fn is_first_sung(bar: Bar, beat: Int) -> Bool {
+  0 <= beat < bar.notes.size
+    and bar.notes[beat] is not none
+    and every earlier in 0..beat { bar.notes[earlier] is none }
+}
+
 // Whether the chord holds the first note that's sung over it. Later notes are free to pass by.
 pub fn Bar.is_in_tune(self) -> Bool {
+  claim result == every beat, note in @notes {
+    if note is some(first) and is_first_sung(self, beat) { is_spelled_with(@chord, first) }
+  }
+
   pitch = @first_note() else return true
   @chord.holds(pitch)
 }

@@ -1,5 +1,5 @@
 // The terms that the claims in score.stet are written in, and the lemmas that prove them.
-import ./detours { Detour, Token, opening_fits }
+import ./detours { Detour, Token, can_follow }
 import ./music { Bar, home }
 import ./plan { Plan, most_tokens }
 import ./score { Part, Played, most_delays }
@@ -13,7 +13,9 @@ pub spec fn flows(score: [Played]) -> Bool {
 
 spec fn follows(before: Played, next: Played) -> Bool {
   if next.opens_detour() {
-    opening_fits(before.bar.chord, next.bar) and next.delays == before.delays + 1
+    can_follow(before.bar.chord, next.bar.chord)
+      and next.bar.is_in_tune()
+      and next.delays == before.delays + 1
   } else {
     next.delays == before.delays
   }
