@@ -1,6 +1,6 @@
 // The ways of stalling, and where each of them fits.
 import ./endings { is_ending, leads_home }
-import ./music { Bar, Chord, Pitch, home }
+import ./music { Bar, Chord, Pitch, home, is_spelled_with }
 import ./tune { Tune }
 
 pub type Token = water | story | bear
@@ -19,6 +19,17 @@ pub const ways: List<Way> = [
   :stretch(3),
 ]
 
+// None is left out, or a token could be handed back that had a use.
+claim every way: Way { ways.has(way) == is_on_offer(way) }
+
+pub spec fn is_on_offer(way: Way) -> Bool {
+  match way {
+    :surprise(chord) => chord is :e_minor | :f | :a_minor | :f_minor | :a_flat | :e_flat
+    :repeat(_) => true
+    :stretch(span) => span <= 3
+  }
+}
+
 pub table token_for(way: Way) -> Token {
   :surprise(_) => :water
   :repeat(_)   => :story
@@ -28,7 +39,11 @@ pub table token_for(way: Way) -> Token {
 // A detour is played just before the bar of the tune whose index is `ending`.
 pub data Detour { ending: Int, way: Way }
 
-pub fn Detour.token(self) -> Token { token_for(@way) }
+pub fn Detour.token(self) -> Token {
+  claim (result == :water) == (@way is :surprise(_)) and (result == :story) == (@way is :repeat(_))
+
+  token_for(@way)
+}
 
 pub fn Detour.length(self) -> Int {
   match @way {
@@ -51,6 +66,12 @@ pub fn Detour.bars(self, tune: Tune) -> List<Bar> {
   claim result.size == @length()
   claim every bar in result { bar.notes.size == tune.meter.beats }
 
+  claim match @way {
+    :surprise(chord) => is_surprise(result, chord, tune.bars[@ending], tune.bars[@ending - 1])
+    :repeat(span) => result == tune.bars[@ending - span..@ending]
+    :stretch(span) => is_half_speed(result, tune.bars[@ending - span..@ending], tune.meter.beats)
+  }
+
   // It stops where it began, one step from home, so that another detour can stall it in turn.
   claim result[result.size - 1].chord == tune.bars[@ending - 1].chord
 
@@ -59,6 +80,29 @@ pub fn Detour.bars(self, tune: Tune) -> List<Bar> {
     :repeat(span) => List.filled_by(span, step => tune.bars[@ending - span + step])
     :stretch(span) =>
       List.filled_by(2 * span, step => slowed(tune.bars[@ending - span + step / 2], step % 2))
+  }
+}
+
+// The note that was due is held for a bar over the chord, and then the approach is sung again.
+spec fn is_surprise(bars: [Bar], chord: Chord, due: Bar, approach: Bar) -> Bool {
+  bars.size == 2
+    and bars[0].chord == chord
+    and bars[1] == approach
+    and every beat, note in bars[0].notes {
+      note == if beat == 0 { due.first_note() } else { none }
+    }
+}
+
+// Each bar becomes two with its chord, in which each beat comes twice as late and has a gap after
+// it.
+spec fn is_half_speed(slow: [Bar], phrase: [Bar], beats: Int) -> Bool {
+  slow.size == 2 * phrase.size and every at, bar in phrase {
+    slow[2 * at].chord == bar.chord
+      and slow[2 * at + 1].chord == bar.chord
+      and every beat in 0..beats {
+        (slow[2 * at].notes + slow[2 * at + 1].notes)[2 * beat] == bar.notes[beat]
+          and (slow[2 * at].notes + slow[2 * at + 1].notes)[2 * beat + 1] is none
+      }
   }
 }
 
@@ -110,7 +154,28 @@ pub fn opening_fits(before: Chord, opening: Bar) -> Bool {
   can_follow(before, opening.chord) and opening.is_in_tune()
 }
 
+// The same rule as `fits`, read from the tune alone, without working out the detour's bars.
+spec fn belongs(detour: Detour, tune: Tune) -> Bool {
+  if not is_ending(tune, detour.ending) { return false }
+  before = tune.bars[detour.ending - 1].chord
+
+  match detour.way {
+    :surprise(chord) => chord != before
+      and can_follow(before, chord)
+      and if tune.bars[detour.ending].first_note() is some(due) {
+        is_spelled_with(chord, due)
+      } else {
+        true
+      }
+    :repeat(span) | :stretch(span) => span <= detour.ending
+      and can_follow(before, tune.bars[detour.ending - span].chord)
+      and tune.bars[detour.ending - span].is_in_tune()
+  }
+}
+
 pub fn Detour.fits(self, tune: Tune) -> Bool {
+  claim result == belongs(self, tune)
+
   if not @is_at_an_ending(tune) { return false }
   before = tune.bars[@ending - 1].chord
 
@@ -125,7 +190,7 @@ pub fn Detour.fits(self, tune: Tune) -> Bool {
 
 // Every detour that fits the tune.
 pub fn offers(tune: Tune) -> List<Detour> {
-  claim every detour in result { detour.fits(tune) }
+  claim every detour in result { detour.fits(tune) and ways.has(detour.way) }
   claim every ending: Int {
     every way in ways {
       if Detour { ending, way }.fits(tune) { result.has(Detour { ending, way }) }
@@ -147,7 +212,7 @@ pub fn offers(tune: Tune) -> List<Detour> {
 }
 
 fn offers_at(tune: Tune, ending: Int) -> List<Detour> {
-  claim every detour in result { detour.fits(tune) }
+  claim every detour in result { detour.fits(tune) and ways.has(detour.way) }
   claim every way in ways {
     if Detour { ending, way }.fits(tune) { result.has(Detour { ending, way }) }
   }
