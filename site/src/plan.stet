@@ -13,6 +13,8 @@ pub type Bedtime = Int where 0 <= it <= latest_bedtime
 pub data Tokens { water: TokenCount = 0, story: TokenCount = 0, bear: TokenCount = 0 }
 
 pub fn Tokens.count(self, token: Token) -> TokenCount {
+  claim result == [@water, @story, @bear][Int(token)]
+
   match token {
     :water => @water
     :story => @story
@@ -21,6 +23,10 @@ pub fn Tokens.count(self, token: Token) -> TokenCount {
 }
 
 pub fn Tokens.set(edit self, token: Token, count: TokenCount) {
+  claim every kind: Token {
+    @count(kind) == if kind == token { count } else { (old self).count(kind) }
+  }
+
   match token {
     :water => @water = count
     :story => @story = count
@@ -34,7 +40,7 @@ pub type Plan {
   pub readonly bedtime: Bedtime,
   pub readonly detours: List<Detour>,
 }
-  claim every detour in @detours { detour.fits(@tune) }
+  claim every detour in @detours { detour.fits(@tune) and ways.has(detour.way) }
   // No ending is stalled twice in the same way.
   claim every later in 0..@detours.size {
     every earlier in 0..later { @detours[earlier] != @detours[later] }
@@ -88,6 +94,7 @@ fn Plan.take_if_allowed(edit self, detour: Detour) {
 
 fn Plan.allows(self, detour: Detour) -> Bool {
   detour.fits(@tune)
+    and ways.has(detour.way)
     and not @detours.has(detour)
     and @handed_back(detour.token()) > 0
     and detour.length() <= @spare_bars()
@@ -110,10 +117,22 @@ pub fn Plan.handed_back(self, token: Token) -> Int {
 
 pub type Refusal = no_ending | no_chord_fits | every_way_used | no_time
 
+spec fn is_for_sale(detour: Detour, tune: Tune, token: Token) -> Bool {
+  detour.token() == token and ways.has(detour.way) and detour.fits(tune)
+}
+
 // Why another token of this kind wouldn't be spent.
 pub fn Plan.refusal(self, token: Token) -> Refusal {
+  claim (result == :no_ending) == (every index: Int { not endings.is_ending(@tune, index) })
+  claim (result is :no_ending | :no_chord_fits)
+    == (every detour: Detour { not is_for_sale(detour, @tune, token) })
+  claim (result == :no_time) == (any detour: Detour {
+    is_for_sale(detour, @tune, token) and not @detours.has(detour)
+  })
+
   if endings.find(@tune).is_empty() { return :no_ending }
   fitting = detours.offers(@tune).filter(offer => offer.token() == token)
+  prove every detour: Detour { fitting.has(detour) == is_for_sale(detour, @tune, token) }
   if fitting.is_empty() { return :no_chord_fits }
   if fitting.all(offer => @detours.has(offer)) { :every_way_used } else { :no_time }
 }

@@ -24,6 +24,14 @@ test "a wish is refused if it doesn't fit, repeats another, costs too much or ta
   expect Token.all.map(token => plan.handed_back(token)) == [0, 1, 0]
 }
 
+test "a wish is refused if it isn't one of the ways on offer, though its chord would fit" {
+  wishes = [Detour { ending: 4, way: :stretch(4) }, Detour { ending: 4, way: :surprise(:d_minor) }]
+  tune = tune_of("F:A-,F:A-,F:A-,G:D-,C:D-")
+  expect wishes.all(wish => wish.fits(tune))
+  plan = Plan(tune, Tokens { water: 1, bear: 1 }, 20, wishes)
+  expect plan.detours == [Detour { ending: 4, way: :stretch(1) }]
+}
+
 test "a token that nobody wished to spend is still spent if it fits" {
   plan = plan_for(short_tune, Tokens { water: 1 }, 6)
   expect plan.detours == [Detour { ending: 2, way: :surprise(:a_minor) }]

@@ -20,6 +20,8 @@ pub data Played { bar: Bar, part: Part, delays: Int }
 pub fn Played.opens_detour(self) -> Bool { @part is :detour(_, 0) }
 
 pub fn expand(plan: Plan) -> List<Played> {
+  claim never panics
+
   // The final home chord arrives exactly on the bedtime bar.
   claim result.size == plan.bedtime
   claim result[plan.bedtime - 1].part == :lullaby(plan.tune.last_index())
@@ -153,6 +155,7 @@ fn add_detour(edit score: List<Played>, detour: Detour, bars: [Bar]) {
       == spent_in(old score, token) + (if detour.token() == token { 1 } else { 0 })
   }
 
+  proof delays_only_grow(score)
   delays = delays_in(score) + 1
   score.append(List.filled_by(bars.size, step => Played {
     bar: bars[step],

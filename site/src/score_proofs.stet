@@ -113,7 +113,9 @@ proof fn each_costs_a_token(all: [Detour]) {
 
 pub proof fn delays_only_grow(score: [Played]) {
   require flows(score)
-  claim every played in score { 0 <= played.delays <= score[score.size - 1].delays }
+  claim every played in score {
+    0 <= played.delays <= score[score.size - 1].delays < score.size
+  }
 
   if score.size > 1 { delays_only_grow(score[..score.size - 1]) }
 }

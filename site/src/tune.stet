@@ -20,6 +20,8 @@ pub type Tune { pub readonly meter: Meter, pub readonly bars: List<Bar> }
 
 // Returns none unless the bars make a lullaby.
 pub fn Tune.of(meter: Meter, take bars: List<Bar>) -> Tune? {
+  claim if result is some(tune) { tune.meter == meter and tune.bars == old bars }
+
   if not (fewest_bars <= bars.size <= most_bars) { return none }
   if bars.any(bar => bar.notes.size != meter.beats) { return none }
   if bars[bars.size - 1].chord != home { return none }
@@ -29,11 +31,24 @@ pub fn Tune.of(meter: Meter, take bars: List<Bar>) -> Tune? {
 pub fn Tune.last_index(self) -> Size { @bars.size - 1 }
 
 pub fn Tune.set_note(edit self, index: Int, beat: Int, note: Pitch?) {
+  claim @meter == old @meter and @bars.size == old @bars.size
+  claim every at, bar in old @bars {
+    @bars[at].chord == bar.chord and every place, was in bar.notes {
+      @bars[at].notes[place] == if at == index and place == beat { note } else { was }
+    }
+  }
+
   @bars[index].notes[beat] = note
 }
 
 // The last bar keeps the home chord, whatever is asked for.
 pub fn Tune.set_chord(edit self, index: Int, chord: Chord) {
+  claim @meter == old @meter and @bars.size == old @bars.size
+  claim every at, bar in old @bars {
+    @bars[at].notes == bar.notes
+      and @bars[at].chord == if at == index and at < @bars.size - 1 { chord } else { bar.chord }
+  }
+
   if index != @last_index() { @bars[index].chord = chord }
 }
 
