@@ -1,5 +1,5 @@
 import ./detours { Detour }
-import ./helpers { tune_of }
+import ./helpers { fullest_evening, tune_of }
 import ./plan { Plan, Tokens }
 import ./score { expand }
 
@@ -37,4 +37,23 @@ test "a chord is damped at the end of its bar, except for the last" {
 test "each delay softens the strikes" {
   downbeats = sample().filter(it => it.voice == :music_box and it.at_ms % 1000 == 0)
   expect downbeats.map(it => it.strength) == [1.0, 0.82, 0.82, 0.68, 0.68, 0.68]
+}
+
+test "all twelve delays soften both instruments, on the first beat and after it" {
+  score = expand(fullest_evening().plan())
+  strikes = arrange(score, 500)
+  for at, played in score {
+    percent = F64(played.loudness())
+    for strike in strikes.filter(it => it.at_ms / 1000 == at) {
+      written = match (strike.voice, strike.at_ms % 1000) {
+        (:music_box, 0) => 1.0
+        (:music_box, _) => 0.85
+        (:harp, 0) => 0.65
+        (:harp, 500) => 0.3
+        (:harp, _) => 0.36
+      }
+
+      expect (100.0 * strike.strength / written - percent).abs() < 1e-9
+    }
+  }
 }
