@@ -5,8 +5,11 @@ import ./arrangement { Strike, Voice, ring_ms }
 pub const sample_rate = 24_000
 const samples_per_ms = sample_rate / 1000
 
-// This leaves room for the fullest chord under the busiest melody.
+// This leaves room for a full chord under nearly any melody.
 const gain = 0.26
+
+// No sample goes past this, since one past 1 would clip.
+const ceiling = 0.99
 
 // A note takes this many samples to start and to stop, or it would click.
 const attack = 5 * samples_per_ms
@@ -41,7 +44,19 @@ pub fn render(strikes: [Strike]) -> List<F32> {
   }
 
   add_room(edit mix)
-  mix.map(sample => F32(sample * gain))
+  level = level_for(mix)
+  mix.map(sample => F32(sample * level))
+}
+
+// Quick notes that ring on can pile up in step with each other. The whole sound is then turned
+// down, so that each delay still makes it as much softer.
+fn level_for(mix: [F64]) -> F64 {
+  var peak = 0.0
+  for sample in mix {
+    if sample.abs() > peak { peak = sample.abs() }
+  }
+
+  if peak * gain > ceiling { ceiling / peak } else { gain }
 }
 
 fn wave_of(voice: Voice, key: Int) -> List<F64> {

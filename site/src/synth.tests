@@ -1,6 +1,6 @@
 import ./arrangement { arrange }
 import ./evening { Evening, fastest_tempo }
-import ./helpers { tune_of }
+import ./helpers { evening_of, tune_of }
 import ./music { Pitch }
 import ./plan { Tokens }
 import ./score { expand }
@@ -49,4 +49,9 @@ test "one note hammered as fast as it can be doesn't clip" {
     expect peak(sound_of(Evening { tune, tokens: Tokens {}, bedtime: 3, tempo: fastest_tempo }))
       < 1.0
   }
+}
+
+test "quick notes that pile up are turned down, and don't clip" {
+  evening = evening_of("Em:egbdbF,G:ECBBaF,G:eGaegc,F:aAADEe,C:ACAEGG~0~0~0~5~127")
+  expect 0.98 < peak(sound_of(evening)) < 1.0
 }
