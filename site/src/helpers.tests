@@ -1,9 +1,11 @@
+import math { tau }
 import test_tabs { BrowserTab, css }
 import ./arrangement { Strike }
 import ./evening { Evening }
 import ./music { Bar, Pitch, everyday_chords }
 import ./notation
 import ./speaker { Speaker }
+import ./synth { sample_rate }
 import ./tune { Meter, Tune, most_bars }
 
 pub fn tune_of(text: Str) -> Tune { notation.read_tune(text) else panic("not a tune: {text}") }
@@ -45,6 +47,22 @@ fn Sketch.bar(self, chord: u8, notes: [Pitch?]) -> Bar {
 
 // The chords of the diagram's bars that match a selector.
 pub fn chords_in(tab: BrowserTab, bars: Str) -> Text { tab.texts(css("{bars} > b")).join(" ") }
+
+// How strongly a MIDI key sounds for 200 ms from some moment. It listens only to the samples, so it
+// shares none of the synthesizer's mistakes.
+pub fn strength_of(key: Int, samples: [F32], at_ms: Int) -> F64 {
+  turn = tau * 440.0 * (2.0).pow(F64(key - 69) / 12.0) / F64(sample_rate)
+  size = sample_rate / 5
+  start = at_ms * sample_rate / 1000
+  var x = 0.0, y = 0.0
+  for i, sample in samples[start..start + size] {
+    faded = F64(sample) * (1.0 - (tau * F64(i) / F64(size)).cos())
+    x += faded * (turn * F64(i)).cos()
+    y += faded * (turn * F64(i)).sin()
+  }
+
+  2.0 * (x * x + y * y).sqrt() / F64(size)
+}
 
 pub data FakeSpeaker {}
 

@@ -1,9 +1,9 @@
 import ./arrangement { arrange }
 import ./evening { Evening, fastest_tempo }
-import ./helpers { evening_of, tune_of }
+import ./helpers { evening_of, strength_of, tune_of }
 import ./music { Pitch }
 import ./plan { Tokens }
-import ./score { expand }
+import ./score { Played, expand, most_delays }
 
 fn sound_of(evening: Evening) -> List<F32> {
   render(arrange(expand(evening.plan()), evening.beat_ms()))
@@ -39,6 +39,54 @@ test "the same bar is really softer each time that it's put off" {
 
   expect energies.size == 4
   for i in 1..4 { expect energies[i] < 0.8 * energies[i - 1] }
+}
+
+test "each of twelve delays is softer in the samples, with a melody or with the harp alone" {
+  set_time_limit(120s)
+  bar = tune_of(each("G:Dd,C:C-", "G:--,C:C-")).bars[0]
+  score = List.filled_by(most_delays + 2, at => Played {
+    bar,
+    part: :lullaby(0),
+    delays: min(at, most_delays),
+  })
+
+  energies = render(arrange(score, 1000)).chunks(2 * sample_rate).map(energy)
+  for delays in 1..=most_delays { expect 0.5 < energies[delays] / energies[delays - 1] < 0.81 }
+}
+
+test "every key of both instruments is in tune, and is loud enough to hear" {
+  set_time_limit(120s)
+  (voice, lowest, highest) = each((Voice.harp, 43, 66), (Voice.music_box, 67, 88))
+  for key in lowest..=highest {
+    sound = render([Strike { voice, key, at_ms: 0, until_ms: 300, strength: 1.0 }])
+    expect strength_of(key, sound, 0) > 0.1
+    for wrong in [key - 12, key - 1, key + 1, key + 12] {
+      expect strength_of(wrong, sound, 0) < 0.7 * strength_of(key, sound, 0)
+    }
+  }
+}
+
+test "notes that overlap are all heard, each on its own instrument and at its own strength" {
+  strikes = [
+    Strike { voice: :harp, key: 67, at_ms: 0, until_ms: 900, strength: 0.3 },
+    Strike { voice: :music_box, key: 67, at_ms: 100, until_ms: 900, strength: 1.0 },
+    Strike { voice: :harp, key: 60, at_ms: 200, until_ms: 900, strength: 0.6 },
+  ]
+
+  alone = strikes.map(strike => render([Strike { ..strike, strength: 1.0 }]))
+  for i, sample in render(strikes) {
+    parts = List.filled_by(3, note => strikes[note].strength * F64(alone[note][i]))
+    expect (F64(sample) - parts.sum()).abs() < 1e-6
+  }
+}
+
+test "a damped note stops, so that it doesn't ring into the next chord" {
+  sound = render([
+    Strike { voice: :harp, key: 60, at_ms: 0, until_ms: 500, strength: 1.0 },
+    Strike { voice: :harp, key: 55, at_ms: 1500, until_ms: 1600, strength: 1.0 },
+  ])
+
+  expect strength_of(60, sound, 300) > 0.05 and strength_of(60, sound, 1000) < 0.002
 }
 
 test "one note hammered as fast as it can be doesn't clip" {

@@ -1,6 +1,8 @@
 // Writes samples as a WAV file, with one channel of 16 bits.
 
 pub fn encode(samples: [F32], sample_rate: u32) -> List<u8> {
+  claim result.size == 44 + 2 * samples.size
+
   data_size = u32(2 * samples.size)
   var file = List<u8>()
   file.extend("RIFF")
@@ -25,6 +27,9 @@ pub fn encode(samples: [F32], sample_rate: u32) -> List<u8> {
 test "a file has the usual header, and then its samples" {
   file = encode([0.0, 1.0, -1.0], 8000)
   expect file[..4] == "RIFF".bytes and file.le32(4) == 42 and file[8..16] == "WAVEfmt ".bytes
+  expect file.le32(16) == 16
+    and [20, 22, 32, 34].map(at => file.le16(at)) == [some(u16(1)), 1, 2, 16]
+  expect file[36..40] == "data".bytes
   expect file.le32(24) == 8000 and file.le32(28) == 16_000 and file.le32(40) == 6
   expect file[44..] == [0, 0, 0xff, 0x7f, 0x01, 0x80]
 }
