@@ -1,6 +1,8 @@
-import test_tabs { css, open_tab }
-import ./helpers { FakeSpeaker, chords_in, hole, notes_in }
+import test_tabs { BrowserTab, css, open_tab }
+import ./helpers { FakeSpeaker, chords_in, hole, notes_in, strength_of }
+import ./music
 import ./speaker { Speaker }
+import ./synth
 
 with test_tabs, Speaker = FakeSpeaker {}
 
@@ -68,4 +70,46 @@ test "the recording lasts until the last chord has died away" {
 
   // Three bars of 1.5 seconds come before a chord of 3.66, at 48 bytes a millisecond.
   expect file.name == "lullaby.wav" and file.body.size == 44 + (4500 + 3660) * 48
+}
+
+// Its bars last a second each. It has rocking, each kind of detour and a tempo of its own.
+const every_part = "/#F:Ac,G:BG,C:e-~1~1~1~12~120"
+
+fn recording(tab: BrowserTab) -> List<F32> {
+  tab.click("Download the sound")
+  file = tab.downloads().last() else panic("nothing was downloaded")
+  expect file.body.le32(24) == 24_000
+  file.body[44..].chunks(2).map(pair => F32(F64(i16.wrap(pair.le16(0) else 0)) / 32767.0))
+}
+
+// The music box's key that swells the most at a moment, if one is struck then.
+fn struck_at(sound: [F32], at_ms: Int) -> Text {
+  swells = music.Pitch.all.map(pitch => {
+    before = if at_ms == 0 { 0.0 } else { strength_of(pitch.key + 12, sound, at_ms - 200) }
+    (strength_of(pitch.key + 12, sound, at_ms) - before, pitch)
+  })
+
+  (swell, pitch) = swells.max_by(it => (it.0 * 1e6).to_int() else 0) else panic("there are pitches")
+  if swell > 0.06 { "{pitch.letter}" } else { "-" }
+}
+
+test "the recording has the tune that the diagram shows, note for note" {
+  set_time_limit(120s)
+  tab = open_tab(every_part)
+  expect chords_in(tab, ".bar") == "C F G Am G F G F F G G C"
+  sound = recording(tab)
+  heard =
+    List.filled_by(12, bar => struck_at(sound, 1000 * bar) + struck_at(sound, 1000 * bar + 500))
+  expect heard.join(" ") == "-- Ac BG e- BG Ac BG A- c- B- G- e-"
+}
+
+test "the recording is what Play plays, with the detours or without them" {
+  set_time_limit(120s)
+  tab = open_tab(every_part)
+  if each(false, true) { tab.click("Remove the detours") }
+  tab.click("Play")
+  played = synth.render(Speaker.play.calls[0].args.strikes)
+  sound = recording(tab)
+  expect sound.size == played.size
+  for i, sample in sound { expect F64(sample - played[i]).abs() < 1.0 / 32767.0 }
 }

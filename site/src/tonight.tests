@@ -1,0 +1,76 @@
+import test_tabs { BrowserTab, css, open_tab }
+import ./arrangement { arrange }
+import ./evening { Evening }
+import ./helpers { FakeSpeaker, Sketch, fullest_evening }
+import ./music { Pitch }
+import ./plan { Bedtime, Tokens }
+import ./score { Played, expand }
+import ./speaker { Speaker }
+
+with test_tabs, Speaker = FakeSpeaker {}
+
+// Reads a bar's notes back from where its dots are drawn.
+fn drawn_notes(tab: BrowserTab, at: Int, beats: Size) -> List<Pitch?> {
+  var notes = List<Pitch?>.filled(beats, none)
+  for dot in 1..=tab.count(css("#bar-{at} circle")) {
+    circle = css("#bar-{at} circle:nth-of-type({dot})")
+    beat = (percent(tab, circle, "cx") - 8) * beats / 84
+    notes[beat] = Pitch.all[(92 - percent(tab, circle, "cy")) / 7]
+  }
+
+  notes
+}
+
+fn percent(tab: BrowserTab, target: Str, name: Str) -> Int {
+  tab.attribute(target, name)?.strip_suffix("%")?.to_int() else panic("{name} isn't a percentage")
+}
+
+// A selector for the boxes that should be around each bar. A detour is inside those that have begun
+// since the lullaby last sang.
+fn boxes_around(score: [Played]) -> List<Text> {
+  var boxes = List<Text>(), open = ""
+  for played in score {
+    match played.part {
+      :rocking => open = ".rocking"
+      :lullaby(_) => open = ".lullaby"
+      :detour(detour, step) => if step == 0 { open += " > .token-{detour.token().name}" }
+    }
+
+    boxes.push(open)
+  }
+
+  boxes
+}
+
+fn expect_drawn(evening: Evening) {
+  score = expand(evening.plan())
+  tab = open_tab("/#{evening.code()}")
+  expect tab.texts(css(".bar > small")) == List.filled_by(score.size, at => "{at + 1}")
+  expect tab.texts(css(".bar > b")) == score.map(it => Text(it.bar.chord.label))
+  expect tab.count(css(".detour")) == evening.plan().detours.size
+  for at, boxes in boxes_around(score) {
+    expect tab.count(css(".diagram > {boxes} > #bar-{at}")) == 1
+    expect drawn_notes(tab, at, evening.tune.meter.beats) == score[at].bar.notes
+  }
+}
+
+test "the diagram shows every bar of the score in its box, whatever the evening" (
+  sketch: Sketch,
+  tokens: Tokens,
+  bedtime: Bedtime,
+) {
+  set_time_limit(300s)
+  expect_drawn(Evening { tune: sketch.tune(), tokens, bedtime, tempo: 100 })
+}
+
+test "twelve detours are all drawn" { expect_drawn(fullest_evening()) }
+
+test "the speaker is given the score from the bar that's pressed, as soft as it is by then" {
+  set_time_limit(120s)
+  score = expand(fullest_evening().plan())
+  tab = open_tab("/#{fullest_evening().code()}")
+  for press, from in [0, 20, 31] {
+    tab.click(css("#bar-{from}"))
+    expect Speaker.play.calls[press].args.strikes == arrange(score[from..], 500)
+  }
+}
