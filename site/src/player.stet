@@ -10,6 +10,9 @@ type Phase = awake | rehearsing(at: Int) | singing(at: Int) | asleep
 
 var phase = Phase.awake
 
+// The last notes ring on after the last bar, so this stays true until they're hushed.
+var may_be_sounding = false
+
 // This is true if the browser wouldn't make a sound. The lullaby then goes by in silence.
 pub var is_silent = false
 
@@ -39,6 +42,7 @@ action perform(score: List<Played>, from: Int, is_rehearsal: Bool = false) {
   beat_ms = state.evening.beat_ms()
   bar_time = Duration.from_ms(beat_ms * state.evening.tune.meter.beats)
   reach(from, is_rehearsal)
+  @may_be_sounding = true
   @is_silent = await Speaker.play(arrange(score[from..], beat_ms)) is not :playing
 
   // Each wait is measured from the start, so that late timers don't add up.
@@ -56,7 +60,8 @@ fn reach(at: Int, is_rehearsal: Bool) {
 }
 
 pub fn stop() {
-  if perform.running { Speaker.hush() }
+  if @may_be_sounding { Speaker.hush() }
+  @may_be_sounding = false
   perform.stop()
   @phase = :awake
 }
@@ -74,7 +79,7 @@ action try_out(strikes: List<Strike>) {
 
 // What's heard must never differ from what's shown.
 task stop_at_any_change {
-  restart on state.score, state.evening.tempo
+  restart on state.evening, state.hides_detours
 
   stop()
 }

@@ -1,5 +1,5 @@
 import test_tabs { BrowserTab, css, open_tab, role, wait }
-import ./helpers { FakeSpeaker }
+import ./helpers { FakeSpeaker, hole }
 
 with test_tabs, Speaker = FakeSpeaker {}
 
@@ -51,6 +51,40 @@ test "stopping, or changing what's played, hushes it" {
   expect Speaker.hush.calls.size == 1
   wait(bar_time)
   expect lit_bars(tab) == [] and tab.is_visible("Play")
+}
+
+test "a change stops it even if the score stays the same, as when a token is handed back" {
+  tab = open_tab("/#G:D-,C:C-~0~1~0~3~60")
+  tab.click("Play")
+  wait(100ms)
+  tab.click("Give a bear token")
+  expect tab.is_visible("1 handed back: no time for it") and tab.count(css(".bar")) == 3
+  expect Speaker.hush.calls.size == 1 and lit_bars(tab) == []
+}
+
+test "a change stops the last chord while it's still ringing" {
+  tab = open_tab("/")
+  tab.click("Play from bar 22, C")
+  wait(bar_time + 100ms)
+  tab.click("Give a bear token")
+  expect Speaker.hush.calls.size == 1
+}
+
+test "a change in another tab stops it too" {
+  (tab, other) = (open_tab("/"), open_tab("/"))
+  tab.click("Play")
+  wait(100ms)
+  other.click("Give a bear token")
+  expect Speaker.hush.calls.size == 1 and lit_bars(tab) == []
+}
+
+test "the note that's written while it plays is heard, and isn't hushed with the lullaby" {
+  tab = open_tab("/")
+  tab.click("Play")
+  wait(100ms)
+  tab.click(hole(1, 2, :f))
+  expect Speaker.hush.calls.size == 1 and lit_bars(tab) == []
+  expect Speaker.play.calls[1].args.strikes.map(it => it.key) == [77]
 }
 
 test "a new tempo stops it, and sets the pace next time" {
