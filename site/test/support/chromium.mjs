@@ -1,0 +1,103 @@
+// Serves the built site on the loopback address, and drives it in Chromium through a pipe.
+import { spawn, spawnSync } from "node:child_process"
+import { once } from "node:events"
+import { existsSync, mkdtempSync, readFileSync, rmSync } from "node:fs"
+import { createServer } from "node:http"
+import { tmpdir } from "node:os"
+import { extname, join } from "node:path"
+import { setTimeout as sleep } from "node:timers/promises"
+
+const patienceMs = 60_000
+const contentTypes = { ".html": "text/html", ".js": "text/javascript", ".svg": "image/svg+xml" }
+
+export async function until(what, isTrue) {
+  const deadline = Date.now() + patienceMs
+  while (!(await isTrue())) {
+    if (Date.now() > deadline) throw new Error(`gave up waiting for ${what}`)
+    await sleep(20)
+  }
+}
+
+// `setup` runs in the page before its own script does, and `files` are served beside the site's.
+export async function openPage(address, { setup, files }) {
+  const folder = mkdtempSync(join(tmpdir(), "lullaby-"))
+  const chromium = startChromium(folder)
+  const exited = once(chromium, "exit")
+  const send = connect(chromium)
+  await send("Browser.setDownloadBehavior", { behavior: "allow", downloadPath: folder })
+  const { targetId } = await send("Target.createTarget", { url: "about:blank" })
+  const { sessionId } = await send("Target.attachToTarget", { targetId, flatten: true })
+  await send("Page.enable", {}, sessionId)
+  await send("Page.addScriptToEvaluateOnNewDocument", { source: `(${setup})()` }, sessionId)
+  const server = await serve(files)
+  await send("Page.navigate", { url: `http://127.0.0.1:${server.address().port}${address}` }, sessionId)
+
+  async function run(expression, userGesture = false) {
+    const reply = await send("Runtime.evaluate", { expression, userGesture, returnByValue: true }, sessionId)
+    if (reply.exceptionDetails) throw new Error(`${expression}: ${reply.result.description}`)
+    return reply.result.value
+  }
+
+  return {
+    run,
+    async press(label) {
+      const button = `[...document.querySelectorAll("button")]
+        .find(it => (it.ariaLabel ?? it.textContent) == ${JSON.stringify(label)})`
+      await until(`the button "${label}"`, () => run(`${button} != null`))
+      await run(`${button}.click()`, true)
+    },
+    async downloaded(name) {
+      await until(name, () => existsSync(join(folder, name)))
+      return readFileSync(join(folder, name))
+    },
+    async close() {
+      chromium.kill()
+      await exited
+      server.close()
+      rmSync(folder, { recursive: true, force: true, maxRetries: 10 })
+    },
+  }
+}
+
+function startChromium(folder) {
+  const { CHROME, CHROME_PATH, STET_NO_BROWSER_SANDBOX } = process.env
+  const program = [CHROME_PATH, CHROME, "chromium", "chromium-browser", "google-chrome"]
+    .find(name => name && spawnSync(name, ["--version"]).status == 0)
+  if (!program) throw new Error("this test needs Chromium on the PATH")
+
+  const flags = ["--headless", "--mute-audio", "--remote-debugging-pipe", `--user-data-dir=${folder}`]
+  if (STET_NO_BROWSER_SANDBOX == "1") flags.push("--no-sandbox")
+  return spawn(program, flags, { stdio: ["ignore", "ignore", "ignore", "pipe", "pipe"] })
+}
+
+// Gives a function that sends a DevTools command and waits for its result. Each message is JSON,
+// and ends with a zero byte.
+function connect(chromium) {
+  const [, , , commands, replies] = chromium.stdio
+  const waiting = new Map()
+  let unfinished = ""
+  replies.setEncoding("utf8").on("data", text => {
+    const messages = (unfinished + text).split("\0")
+    unfinished = messages.pop()
+    for (const message of messages.map(it => JSON.parse(it))) waiting.get(message.id)?.(message)
+  })
+
+  return (method, params, sessionId) => new Promise((resolve, reject) => {
+    const id = waiting.size + 1
+    waiting.set(id, ({ result, error }) => error ? reject(new Error(error.message)) : resolve(result))
+    commands.write(JSON.stringify({ id, method, params, sessionId }) + "\0")
+  })
+}
+
+async function serve(files) {
+  const server = createServer((request, response) => {
+    const { pathname } = new URL(request.url, "http://127.0.0.1")
+    const path = join(process.env.SITE, pathname == "/" ? "index.html" : pathname)
+    const body = files[pathname] ?? (existsSync(path) ? readFileSync(path) : null)
+    response.writeHead(body ? 200 : 404, { "content-type": contentTypes[extname(path)] ?? "text/plain" })
+    response.end(body)
+  })
+
+  await once(server.listen(0, "127.0.0.1"), "listening")
+  return server.unref()
+}
