@@ -11,7 +11,7 @@ pub data Strike { voice: Voice, key: Int, at_ms: Int, until_ms: Int, strength: F
 pub const ring_ms = 3500
 
 // The gap between the notes of a chord that's strummed.
-const strum_ms = 45
+pub const strum_ms = 45
 
 pub fn arrange(score: [Played], beat_ms: Int) -> List<Strike> {
   // Every bar is sounded, in order, and nothing else is.
@@ -63,6 +63,11 @@ pub proof fn every_note_softens(strength: F64, earlier: Played, later: Played) {
 // This isn't told how many delays there have been, so it can't make up for them.
 fn at_full_volume(bar: Bar, part: Part, is_last: Bool, beat_ms: Int) -> List<Strike> {
   claim every strike in result { 0.1 <= strike.strength <= 1.0 }
+
+  // No note is struck outside its bar, as long as a beat outlasts a strum. The quickest does.
+  claim if beat_ms > 3 * strum_ms and bar.notes.size > 0 {
+    every strike in result { 0 <= strike.at_ms < bar.notes.size * beat_ms }
+  }
 
   // The music box plays every note of the melody, on its beat and an octave up, and nothing else.
   claim every beat, note in bar.notes {

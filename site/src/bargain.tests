@@ -31,6 +31,19 @@ test "an early bedtime hands tokens back, and says when they'd all fit" {
   expect coins(tab, "returned") == [0, 0, 0] and tab.is_visible("Bedtime is bar 16")
 }
 
+test "a token is handed back if no chord fits, or if every way has been used" {
+  tab = open_tab("/#G7:D-,C:G-~1~3~1~20~100")
+  expect coins(tab, "spent") == [0, 1, 1] and coins(tab, "returned") == [1, 2, 0]
+  expect tab.texts(css(".refused"))
+    == ["1 handed back: no chord fits", "2 handed back: every way is used"]
+}
+
+test "a new tempo leaves the bargain as it was" {
+  tab = open_tab("/#G:D-,C:C-~1~1~0~9~100")
+  tab.type("Tempo", "60")
+  expect chords_in(tab, ".bar") == "C C C C G A♭ G G C" and coins(tab, "spent") == [1, 1, 0]
+}
+
 test "time that the tokens can't fill is spent rocking, until bedtime is brought forward" {
   tab = open_tab("/")
   for token in ["water", "water", "story", "story"] { tab.click("Take a {token} token") }

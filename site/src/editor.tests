@@ -28,6 +28,23 @@ test "a melody can be typed, across bar lines" {
   expect tab.is_focused("Bar 2, beat 3")
 }
 
+test "Left goes back a beat, and a shortcut's letter isn't taken for a note" {
+  tab = open_tab("/")
+  tab.focus("Bar 2, beat 1")
+  for key in ["left", "f", "ctrl+c"] { tab.press(key) }
+  expect notes_in(tab, 1) == "E-F" and notes_in(tab, 2) == "A-c"
+  tab.press("ctrl+z")
+  expect notes_in(tab, 1) == "E-G"
+  tab.press("ctrl+shift+z")
+  expect notes_in(tab, 1) == "E-F"
+}
+
+test "a chord that's picked is sounded" {
+  tab = open_tab("/")
+  tab.type("Chord of bar 2", "Dm")
+  expect Speaker.play.calls[0].args.strikes.map(it => it.key) == [50, 57, 62, 65]
+}
+
 test "the endings follow the notes and the chords, and the detours follow the endings" {
   tab = open_tab("/")
   expect endings(tab) == ["4 ending", "8 ending"]

@@ -1,4 +1,5 @@
 // Everything that the parent chooses.
+import ./arrangement { strum_ms }
 import ./notation
 import ./plan { Bedtime, Plan, TokenCount, Tokens }
 import ./search
@@ -22,7 +23,7 @@ pub fn Evening.plan(self) -> Plan {
 
 // How long a beat lasts, in milliseconds.
 pub fn Evening.beat_ms(self) -> Int {
-  claim result > 0
+  claim result > 3 * strum_ms
 
   (if @tune.meter == :six { 30_000 } else { 60_000 }) / @tempo
 }

@@ -41,3 +41,10 @@ test "the lamp is as bright as the lullaby is loud" {
   tab.click("Play from bar 12, A♭")
   expect (tab.attribute(css(".lamplight"), "style") else "").contains("opacity: 0.56")
 }
+
+test "listening to the tune in the editor doesn't put the toddler to sleep" {
+  tab = open_tab("/#G:D-,C:C-~0~0~0~2~120")
+  tab.click("Listen")
+  wait(3s)
+  expect tab.is_visible("Listen") and speech(tab) == ["I'm not even tired."]
+}

@@ -1,4 +1,6 @@
+import sim
 import test_tabs { BrowserTab, css, open_tab, role, wait }
+import ./arrangement { Strike }
 import ./helpers { FakeSpeaker, hole }
 
 with test_tabs, Speaker = FakeSpeaker {}
@@ -29,6 +31,42 @@ test "it plays through each detour, more and more softly, and gets home on the b
   wait(bar_time)
   expect lit_bars(tab) == [] and tab.is_visible("Play")
   expect Speaker.play.calls.size == 1 and Speaker.hush.calls.is_empty()
+}
+
+test "in every meter, the last bar lights up as its chord is struck" {
+  set_time_limit(120s)
+  (gaps, bedtime_ms) = each(("-", 3000), ("--", 4500), ("---", 6000), ("-----", 4500))
+  tab = open_tab("/#G:D{gaps},C:C{gaps}~1~0~0~4~120")
+  tab.click("Play")
+  basses = Speaker.play.calls[0].args.strikes.filter(it => it.key == 48)
+  expect basses.map(it => it.at_ms) == [bedtime_ms]
+  wait(Duration.from_ms(bedtime_ms - 50))
+  expect lit_bars(tab) == ["3"]
+  wait(100ms)
+  expect lit_bars(tab) == ["4"]
+}
+
+// It takes a second to make the sound, as a slow phone might.
+data SlowSpeaker {}
+
+SlowSpeaker is Speaker {
+  fn play(self, _strikes: [Strike]) -> Speaker.play {
+    Sim.delay(1000)
+    :playing
+  }
+
+  fn hush(self) {}
+}
+
+test "the diagram waits for a sound that's slow to start" with Speaker = SlowSpeaker {} {
+  tab = open_tab("/")
+
+  // The click lasts until the speaker has answered.
+  tab.click("Play")
+  wait(bar_time - 100ms)
+  expect lit_bars(tab) == ["1"]
+  wait(200ms)
+  expect lit_bars(tab) == ["2"]
 }
 
 test "pressing a bar plays from there, even in the middle of playing" {

@@ -66,6 +66,13 @@ pub fn Tune.remove_bar(edit self) {
 
 // Each bar keeps as many of its first beats as there's room for.
 pub fn Tune.set_meter(edit self, meter: Meter) {
+  claim @meter == meter and @bars.size == old @bars.size
+  claim every at, bar in old @bars {
+    @bars[at].chord == bar.chord and every beat, note in @bars[at].notes {
+      note == if beat < bar.notes.size { bar.notes[beat] } else { none }
+    }
+  }
+
   @bars = @bars.map(bar => resized(bar, meter.beats))
   @meter = meter
 }

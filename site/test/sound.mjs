@@ -82,6 +82,20 @@ try {
   const afterStop = await listen((await now()) + rate, rate / 2)
   assert.ok(afterStop.every(sample => sample == 0), "Stop didn't silence it")
 
+  // Play waits for the browser before it starts the sound, and here Stop comes during that wait.
+  await page.run(`{
+    const resume = AudioContext.prototype.resume
+    AudioContext.prototype.resume = function () {
+      AudioContext.prototype.resume = resume
+      return new Promise(resolve => window.letItResume = resolve)
+    }
+  }`)
+  await page.press("Play")
+  await page.press("Stop")
+  await page.run("letItResume()")
+  const afterQuickStop = await listen(await now(), rate)
+  assert.ok(afterQuickStop.every(sample => sample == 0), "it began to play after Stop")
+
   const beforePlay = await now()
   const started = await pressAndHear("Play")
   const played = await listen(beforePlay, started - beforePlay + lullaby.length)
