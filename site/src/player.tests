@@ -1,6 +1,4 @@
-import sim
 import test_tabs { BrowserTab, css, open_tab, role, wait }
-import ./arrangement { Strike }
 import ./helpers { FakeSpeaker, hole }
 
 with test_tabs, Speaker = FakeSpeaker {}
@@ -44,29 +42,6 @@ test "in every meter, the last bar lights up as its chord is struck" {
   expect lit_bars(tab) == ["3"]
   wait(100ms)
   expect lit_bars(tab) == ["4"]
-}
-
-// It takes a second to make the sound, as a slow phone might.
-data SlowSpeaker {}
-
-SlowSpeaker is Speaker {
-  fn play(self, _strikes: [Strike]) -> Speaker.play {
-    Sim.delay(1000)
-    :playing
-  }
-
-  fn hush(self) {}
-}
-
-test "the diagram waits for a sound that's slow to start" with Speaker = SlowSpeaker {} {
-  tab = open_tab("/")
-
-  // The click lasts until the speaker has answered.
-  tab.click("Play")
-  wait(bar_time - 100ms)
-  expect lit_bars(tab) == ["1"]
-  wait(200ms)
-  expect lit_bars(tab) == ["2"]
 }
 
 test "pressing a bar plays from there, even in the middle of playing" {

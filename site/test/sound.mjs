@@ -31,6 +31,23 @@ function wiretap() {
   }
 }
 
+// This runs in the page. The next sound is kept waiting until `letItResume` is called.
+function holdNextSound() {
+  const resume = AudioContext.prototype.resume
+  AudioContext.prototype.resume = () => {
+    AudioContext.prototype.resume = resume
+    return new Promise(resolve => window.letItResume = resolve)
+  }
+}
+
+// This runs in the page, and times how long the first bar stays lit once its sound may begin.
+function resumeAndTimeFirstBar() {
+  const start = performance.now()
+  new MutationObserver(() => window.firstBarMs ??= performance.now() - start)
+    .observe(document.getElementById("bar-0"), { attributeFilter: ["aria-current"] })
+  letItResume()
+}
+
 // It runs on the audio's own clock, so a busy machine makes it lose nothing.
 const recorder = `registerProcessor("recorder", class extends AudioWorkletProcessor {
   process([[samples]]) {
@@ -82,14 +99,7 @@ try {
   const afterStop = await listen((await now()) + rate, rate / 2)
   assert.ok(afterStop.every(sample => sample == 0), "Stop didn't silence it")
 
-  // Play waits for the browser before it starts the sound, and here Stop comes during that wait.
-  await page.run(`{
-    const resume = AudioContext.prototype.resume
-    AudioContext.prototype.resume = function () {
-      AudioContext.prototype.resume = resume
-      return new Promise(resolve => window.letItResume = resolve)
-    }
-  }`)
+  await page.run(`(${holdNextSound})()`)
   await page.press("Play")
   await page.press("Stop")
   await page.run("letItResume()")
@@ -100,6 +110,13 @@ try {
   const started = await pressAndHear("Play")
   const played = await listen(beforePlay, started - beforePlay + lullaby.length)
   assert.ok(holds(played, lullaby), "what was played isn't the download, sample for sample")
+
+  await page.run(`(${holdNextSound})()`)
+  await page.press("Play")
+  await listen(await now(), rate)
+  await page.run(`(${resumeAndTimeFirstBar})()`)
+  await until("the second bar", () => page.run("window.firstBarMs != null"))
+  assert.ok(await page.run("firstBarMs") > 900, "the diagram ran ahead of a sound that started late")
 
   // The first playing has a second to fade out, and after that only the second may be heard.
   await pressAndHear("Play from bar 2, G")
