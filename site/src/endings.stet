@@ -43,7 +43,9 @@ pub fn find(tune: Tune) -> List<Int> {
   var found = List<Int>()
   for index in 0..tune.bars.size {
     // Without this the prover needs a long search, which doesn't always succeed.
-    invariant every other: Int { found.has(other) == (other < index and is_ending(tune, other)) }
+    invariant every other: Int {
+      found.has(other) == (other < index and is_ending(tune, other))
+    }
 
     if is_ending(tune, index) { found.push(index) }
   }

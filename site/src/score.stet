@@ -114,10 +114,6 @@ fn add_detours(edit score: List<Played>, tune: Tune, stalls: [Detour], ending: I
 
   for at, detour in stalls {
     invariant stalls.is_empty() or is_about_to_end(score, tune, ending)
-    invariant every other: Detour {
-      times_heard(score, other)
-        == times_heard(old score, other) + stalls[..at].count(it => it == other)
-    }
 
     invariant every token: Token {
       spent_in(score, token)
