@@ -27,6 +27,15 @@ test "the harp plays each bar's chord, and stops rocking for the bear and at the
   expect harp_keys(5) == [48, 55, 60, 64]
 }
 
+// No melody has a flat, so the claim about what a chord holds says nothing of these.
+test "the harp spells the borrowed chords with their flats" {
+  names = "C D♭ D E♭ E F G♭ G A♭ A B♭ B".words().list()
+  spelled = [Chord.f_minor, :a_flat, :e_flat].map(
+    chord => strum(chord, 1000).map(it => names[it.key % 12]).join(" ")
+  )
+  expect spelled == ["F A♭ C F", "A♭ A♭ C E♭", "E♭ G B♭ E♭"]
+}
+
 test "a chord is damped at the end of its bar, except for the last" {
   for strike in sample().filter(it => it.voice == :harp) {
     bar = strike.at_ms / 1000

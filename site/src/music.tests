@@ -20,3 +20,7 @@ test "only a bar's first note has to be in its chord" {
   expect not Bar { chord: :c, notes: [none, Pitch.f, Pitch.e] }.is_in_tune()
   expect Bar.empty(:g7, 3).is_in_tune()
 }
+
+test "the melody's notes climb the scale from the G below middle C" {
+  expect Pitch.all.map(pitch => pitch.key - 60) == [-5, -3, -1, 0, 2, 4, 5, 7, 9, 11, 12, 14, 16]
+}

@@ -69,7 +69,8 @@ async function listen(from, size) {
 async function pressAndHear(label) {
   const pressed = await now()
   await page.press(label)
-  await until(`a sound after "${label}"`, () => page.run(`heard.slice(${pressed}).some(it => it > 0.05)`))
+  const isHeard = () => page.run(`heard.slice(${pressed}).some(it => it > 0.05)`)
+  await until(`a sound after "${label}"`, isHeard)
   return now()
 }
 
@@ -85,7 +86,8 @@ async function download() {
   await page.press("Download the sound")
   const file = await page.downloaded("lullaby.wav")
   assert.equal(file.readUInt32LE(24), rate)
-  return Array.from({ length: (file.length - 44) / 2 }, (_, i) => file.readInt16LE(44 + 2 * i) / 32767)
+  const length = (file.length - 44) / 2
+  return Array.from({ length }, (_, i) => file.readInt16LE(44 + 2 * i) / 32767)
 }
 
 try {

@@ -30,10 +30,12 @@ export async function openPage(address, { setup, files }) {
   await send("Page.enable", {}, sessionId)
   await send("Page.addScriptToEvaluateOnNewDocument", { source: `(${setup})()` }, sessionId)
   const server = await serve(files)
-  await send("Page.navigate", { url: `http://127.0.0.1:${server.address().port}${address}` }, sessionId)
+  const url = `http://127.0.0.1:${server.address().port}${address}`
+  await send("Page.navigate", { url }, sessionId)
 
   async function run(expression, userGesture = false) {
-    const reply = await send("Runtime.evaluate", { expression, userGesture, returnByValue: true }, sessionId)
+    const options = { expression, userGesture, returnByValue: true }
+    const reply = await send("Runtime.evaluate", options, sessionId)
     if (reply.exceptionDetails) throw new Error(`${expression}: ${reply.result.description}`)
     return reply.result.value
   }
@@ -94,7 +96,8 @@ async function serve(files) {
     const { pathname } = new URL(request.url, "http://127.0.0.1")
     const path = join(process.env.SITE, pathname == "/" ? "index.html" : pathname)
     const body = files[pathname] ?? (existsSync(path) ? readFileSync(path) : null)
-    response.writeHead(body ? 200 : 404, { "content-type": contentTypes[extname(path)] ?? "text/plain" })
+    const type = contentTypes[extname(path)] ?? "text/plain"
+    response.writeHead(body ? 200 : 404, { "content-type": type })
     response.end(body)
   })
 
