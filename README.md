@@ -14,10 +14,11 @@ rearrange themselves. Below that, press spots on the strip to write a melody, an
 each bar. The lullaby is kept in the browser, and can be shared as a link or a WAV file. The page
 works out every sample of the sound itself.
 
-    stet run --watch    # serves it at http://127.0.0.1:8080, and needs Node 22.15 or later
-    stet test           # some of the tests need Chromium
+    stet run --watch     # serves it at http://127.0.0.1:8080, and needs Node 22.15 or later
+    stet test            # some of the tests need Chromium
+    stet test --scripts  # also records the built page's sound
     stet prove
-    stet release        # writes the site to site/dist
+    stet release         # writes the site to site/dist
 
 It's written in Stet, whose pages are experimental. It has only been tried in Chromium.
 
@@ -26,11 +27,12 @@ It's written in Stet, whose pages are experimental. It has only been tried in Ch
 - **Time to spare.** Detours grow to fill the time before bed. If they still can't, the lullaby
   starts late, after some bars of rocking on the home chord with no melody. The page then offers an
   earlier bedtime. **Remove the detours** takes the rocking away too.
-- **An ending** is a bar of C after G, G7 or F, in which the melody rests on a note of the chord for
-  more than half the bar, or runs out.
+- **An ending** is a bar of C after G, G7 or F, in which the melody begins on a note of the chord
+  and rests on it for more than half the bar. In the last bar, the melody may do anything.
 - **An opening chord fits** if it can follow the chord before it, and holds the first note that's
   sung over it. Dm, F, G, G7, Am and A♭ can follow G, G7 or F. Em and E♭ can follow only G, and Fm
   only F. There are no other pairs, so the home chord never fits.
+- **A surprise chord** is A♭, Am, Fm, F, Em or E♭, and is never the chord that's already playing.
 - **Nesting.** Each detour stops one step from home, so the next can stall it in turn. The diagram
   draws that one inside it. No ending is stalled twice in the same way.
 - **Limits.** A tune is in C, has 2 to 32 bars with one chord in each, and ends on C. There are up to
@@ -39,27 +41,58 @@ It's written in Stet, whose pages are experimental. It has only been tried in Ch
 
 ## What's proved
 
-These hold of the score, which is the list of bars that the diagram and the sound are made from, for
-every tune, set of tokens and bedtime. The claims are in score.stet and plan.stet.
+**The score** is the list of bars that the diagram and the sound are made from. These hold for every
+tune, set of tokens and bedtime, whatever the search proposes. The claims are in score.stet and
+plan.stet.
 
 - The score has exactly as many bars as bedtime, and the last is the tune's own, on the home chord.
-- Taking out the detours and the rocking leaves the original bars, in order.
+- Taking out the detours and the rocking leaves the original bars, in order and at full volume.
+- Each of the plan's detours is played once and whole, with its own bars. It comes just before the
+  ending that it stalls, with at most that ending's other detours in between.
+- Rocking comes only before the lullaby, on the home chord and with no melody.
 - Each detour's opening chord fits the bar that really comes before it, and is never the home chord.
 - Every token is either heard as a detour of its kind or handed back. One is handed back only if
   each detour that it could buy doesn't fit, is already used, or is longer than the time that's left.
-- Each detour adds one delay and nothing else does, and each number of delays has a lower volume
-  than the one before.
+  The reason that's worked out for it is true.
+- The volume starts at 100%. It drops by at least a tenth wherever a detour begins, up to the
+  twelfth, and changes nowhere else. It's never below 10%.
+
+**The musical judgments** are exactly those that are described above: which notes a chord holds,
+which bars are endings, which chords can follow which, which detours are on offer and where they
+fit, and the notes that each plays. Setting a note, a chord or the meter changes only what it should.
+The claims are in music.stet, endings.stet, detours.stet and tune.stet.
+
+**The notes** that are made from a score have their claims in arrangement.stet.
+
+- Every bar is sounded, and each note is struck within its own bar, at any tempo that can be set.
+- The music box plays just the bar's melody, on its beats. The harp plays only notes of the bar's
+  chord, with the root on the first beat.
+- Every note of both instruments is scaled by its bar's volume, so it's weaker after more delays
+  than after fewer, and is never silenced.
+
+The proofs stop at those notes. They say nothing of a call that panics, but turning a plan into a
+score is proved not to.
 
 ## What's only tested
 
-- The musical judgments that the proofs rely on: which bars are endings, which notes a chord holds,
-  which chords fit, and the notes that each detour plays.
-- That the search spends as many tokens as possible, and then leaves the fewest spare bars. It's
-  compared with an exhaustive one on generated tunes.
-- The sound, from the score to its samples: pitch, timing, softening and headroom.
-- Everything on the page, including the diagram, the reasons for handing a token back, the editor,
-  saving and links. Those tests use a fake speaker, so no test covers speaker.stet, which passes the
-  samples to the browser.
+- That the search always gives an answer, spends as many tokens as possible, and then leaves the
+  fewest spare bars. It's compared with an exhaustive one on generated tunes.
+- How hard each note is struck before it's softened, the harp's pattern and its flats, and when
+  it's damped.
+- The samples: each key's pitch, timing, twelve delays' softening, and that they don't clip.
+- Everything on the page, including the words for a reason, the editor, saving and links. The diagram
+  is read back and compared with the score on generated tunes. On fixed ones, the speaker is given
+  that score, and the download has the diagram's melody and the same samples as Play.
+- That the page makes a sound. site/test/sound.mjs plays the built site in Chromium, and records what
+  reaches the loudspeaker. That has to match the download, stop at Stop, and never be two playings at
+  once. The other tests use a fake speaker.
+
+Nothing checks that it sounds good, or that these rules suit a musician's ear.
+
+## What's checked as it runs
+
+- A link or a saved lullaby is refused unless it's within the limits above.
+- Each sound is measured before it's played or saved. One that would clip is turned down as a whole.
 
 ## The code
 
