@@ -53,7 +53,8 @@ export async function openPage(address, { setup, files }) {
       return readFileSync(join(folder, name))
     },
     async close() {
-      chromium.kill()
+      // If it's killed, its helpers outlive it and go on writing to the folder.
+      send("Browser.close")
       await exited
       server.close()
       rmSync(folder, { recursive: true, force: true, maxRetries: 10 })
