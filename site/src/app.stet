@@ -6,6 +6,7 @@ import ./bargain { Bargain }
 import ./editor { Editor }
 import ./nursery { Nursery }
 import ./player
+import ./question { Question }
 import ./sharing { Sharing }
 import ./speaker { BrowserSpeaker, Speaker }
 import ./state
@@ -46,6 +47,7 @@ view Page() {
     <Bargain plan={state.plan}/>
     <Editor tune={state.evening.tune}/>
     <Sharing/>
+    <Question/>
     <toasts.ToastList/>
   </main>
 }

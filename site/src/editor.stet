@@ -72,11 +72,13 @@ view SongMenu() {
   <menus.Menu>
     view label() { "Start from"<Icon name={icons.chevron_down}/> }
     for song in Song.all {
-      <menus.MenuItem on.click={state.open(song.evening(state.evening.tokens))}>
-        {song.title}
-      </menus.MenuItem>
+      <menus.MenuItem on.click={start_from(song)}>{song.title}</menus.MenuItem>
     }
   </menus.Menu>
+}
+
+fn start_from(song: Song) {
+  state.offer(song.evening(state.evening.tokens), "Start from “{song.title}”?")
 }
 
 view Shape(tune: Tune) {

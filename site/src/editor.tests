@@ -108,6 +108,7 @@ test "starting from another song keeps the tokens, and Undo brings back the pare
   tab.click("Give a bear token")
   tab.click("Start from")
   tab.click("Twinkle, Twinkle")
+  tab.click("Open it")
   expect endings(tab) == ["4 ending", "8 ending", "20 ending", "24 ending"]
   expect tab.is_visible("Bedtime is bar 38") and tab.count(css(".detour.token-bear")) == 2
   tab.click("Undo")

@@ -2,7 +2,6 @@
 import browser
 import icons { Icon }
 import router
-import widgets/dialog
 import widgets/toasts
 import ./arrangement { arrange }
 import ./evening { Evening }
@@ -10,16 +9,12 @@ import ./state
 import ./synth
 import ./wav
 
-// A lullaby from a link, which waits here while the parent is asked about it.
-var offered: Evening? = none
-
 task open_link {
   restart on router.fragment()
 
   if router.fragment().is_empty() { return }
   match Evening.from_code(router.fragment()) {
-    some(shared) if state.has_saved_work and shared != state.evening => @offered = shared
-    some(shared) => state.open(shared)
+    some(shared) => state.offer(shared, "Open the shared lullaby?")
     none => toasts.show("That link is damaged, so it wasn't opened.", kind: :error)
   }
 
@@ -33,21 +28,6 @@ pub view Sharing() {
     <button on.click={download()}><Icon name={icons.download}/>"Download the sound"</button>
     <small class="muted">"Your lullaby is kept in this browser."</small>
   </footer>
-  if @offered is not none {
-    <dialog.Dialog aria-label="A shared lullaby" on.close={@offered = none}>
-      <h2>"Open the shared lullaby?"</h2>
-      <p>"It takes the place of the one that you have here."</p>
-      <footer class="toolbar">
-        <button on.click={@offered = none}>"Keep mine"</button>
-        <button
-          class="primary"
-          on.click={if @offered.take() is some(shared) { state.open(shared) }}
-        >
-          "Open it"
-        </button>
-      </footer>
-    </dialog.Dialog>
-  }
 }
 
 fn copy_link() {

@@ -27,3 +27,11 @@ pub fn Song.evening(self, tokens: Tokens) -> Evening {
   tune = notation.read_tune(@written) else panic("the songbook's tunes are well written")
   Evening { tune, tokens, bedtime: @bedtime, tempo: @tempo }
 }
+
+// Whether opening one evening in place of another would take away anything that the parent chose.
+// A song that they haven't changed can always be picked again.
+pub fn loses_work(current: Evening, opened: Evening) -> Bool {
+  current != opened and not Song.all.any(song => {
+    current == song.evening(usual_tokens) or current == song.evening(opened.tokens)
+  })
+}

@@ -5,9 +5,13 @@ import ./detours { Token }
 import ./evening { Evening, Tempo }
 import ./plan { Bedtime, TokenCount }
 import ./score { expand, without_detours }
-import ./songbook { Song, usual_tokens }
+import ./songbook { Song, loses_work, usual_tokens }
 import ./tune { Tune }
 
+// A song or a link's lullaby, which waits while the parent is asked about it.
+pub data Offer { evening: Evening, question: Text }
+
+pub var offered: Offer? = none
 pub var hides_detours = false
 pub var history = undo.History<Tune>.new()
 
@@ -15,7 +19,6 @@ pub var history = undo.History<Tune>.new()
 live saved = storage.slot<Text>("evening", "", on.outside_change: @history.clear())
 
 pub live evening = Evening.from_code(@saved.value) else Song.own.evening(usual_tokens)
-pub live has_saved_work = not @saved.value.is_empty()
 pub live plan = @evening.plan()
 live expanded = expand(@plan)
 
@@ -36,8 +39,19 @@ pub fn change_tune(make_change: fn(edit Tune)) {
   change(it => it.tune = changed)
 }
 
+// Undo doesn't outlast the tab, so the parent is asked before their own work is replaced.
+pub fn offer(evening: Evening, question: Str) {
+  if loses_work(@evening, evening) { @offered = Offer { evening, question } } else { open(evening) }
+}
+
+pub fn accept_offer() {
+  if @offered.take() is some(accepted) { open(accepted.evening) }
+}
+
+pub fn decline_offer() { @offered = none }
+
 // Undo brings back the tune that this replaces.
-pub fn open(opened: Evening) {
+fn open(opened: Evening) {
   change_tune(it => it = opened.tune)
   change(it => it = opened)
 }

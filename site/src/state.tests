@@ -39,6 +39,13 @@ fn Opening.begin(self, tab: BrowserTab) {
   }
 }
 
+fn Opening.evening(self, current: Evening) -> Evening {
+  match self {
+    :from_menu(song) => song.evening(current.tokens)
+    :from_link(song, tokens) => song.evening(tokens)
+  }
+}
+
 fn tab_with(evening: Evening) -> BrowserTab {
   tab = open_tab("/")
   tab.store(:local, "evening", "\"{evening.code()}\"")
@@ -58,22 +65,49 @@ test "picking a song doesn't erase the parent's own tune without a question" {
   expect notes_in(tab, 1) == "EFG"
 }
 
-test "nothing takes the place of the parent's work until they agree" (
+test "any work of the parent's counts as lost, whatever is opened over it" (
   work: Work,
   opening: Opening,
-  agrees: Bool,
 ) {
+  expect loses_work(work.evening(), opening.evening(work.evening()))
+}
+
+test "nothing takes the place of the parent's work until they agree" {
   set_time_limit(300s)
+  sketch = Sketch { meter: :four, bars: [] }
+  work: Work = each(
+    Work.new_tune(:own, sketch),
+    :later_bedtime(:twinkle),
+    :faster_tempo(:brahms),
+    :everything(sketch, Tokens { bear: 3 }, 9, 60),
+  )
+
+  opening = each(Opening.from_menu(:brahms), :from_link(:blank, Tokens { water: 1 }))
   mine = work.evening()
   tab = tab_with(mine)
   opening.begin(tab)
-  expect kept_in(tab) == mine and tab.count(css("dialog")) == 1
+  expect kept_in(tab) == mine
+  tab.click("Keep mine")
+  expect kept_in(tab) == mine and tab.count(css("dialog")) == 0
 
-  tab.click(if agrees { "Open it" } else { "Keep mine" })
-  tab.reload()
-  expect kept_in(tab) == match opening {
-    _ if not agrees => mine
-    :from_menu(song) => song.evening(mine.tokens)
-    :from_link(song, tokens) => song.evening(tokens)
+  opening.begin(tab)
+  tab.click("Open it")
+  expect kept_in(tab) == opening.evening(mine) and tab.count(css("dialog")) == 0
+}
+
+test "a song that the parent hasn't changed is replaced without a question" {
+  set_time_limit(120s)
+  tab = tab_with(Song.blank.evening(Tokens { bear: 3 }))
+  for song in Song.all {
+    Opening.from_menu(song).begin(tab)
+    expect kept_in(tab) == song.evening(Tokens { bear: 3 }) and tab.count(css("dialog")) == 0
   }
+}
+
+test "a link asks before it replaces just the tokens, but not if it's the same lullaby" {
+  tab = tab_with(Song.own.evening(Tokens { bear: 3 }))
+  Opening.from_link(:own, Tokens { bear: 3 }).begin(tab)
+  expect tab.count(css("dialog")) == 0
+  Opening.from_link(:own, usual_tokens).begin(tab)
+  expect tab.count(css("dialog")) == 1
 }
