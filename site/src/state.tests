@@ -1,5 +1,5 @@
 import test_tabs { BrowserTab, css, open_tab }
-import ./helpers { FakeSpeaker, Sketch, hole, notes_in }
+import ./helpers { FakeSpeaker, Sketch, evening_of, hole, notes_in }
 import ./plan { Tokens }
 import ./speaker { Speaker }
 
@@ -110,4 +110,12 @@ test "a link asks before it replaces just the tokens, but not if it's the same l
   expect tab.count(css("dialog")) == 0
   Opening.from_link(:own, usual_tokens).begin(tab)
   expect tab.count(css("dialog")) == 1
+}
+
+test "Undo brings back the tokens, the bedtime and the tempo that a link replaced" {
+  tab = tab_with(evening_of("F:A-,G:D-,C:C-~3~0~2~30~60"))
+  tab.visit("/#G:D-,C:C-~1~0~0~4~120")
+  tab.click("Open it")
+  tab.click("Undo")
+  expect kept_in(tab)?.code() == "F:A-,G:D-,C:C-~3~0~2~30~60"
 }
