@@ -112,7 +112,7 @@ test "starting from another song keeps the tokens, and Undo brings back the pare
   expect endings(tab) == ["4 ending", "8 ending", "20 ending", "24 ending"]
   expect tab.is_visible("Bedtime is bar 38") and tab.count(css(".detour.token-bear")) == 2
   tab.click("Undo")
-  expect notes_in(tab, 1) == "EFG"
+  expect notes_in(tab, 1) == "EFG" and tab.value("Bedtime") == "22" and tab.value("Tempo") == "100"
 }
 
 test "the shaded rows are the notes of the bar's chord" {

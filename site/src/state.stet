@@ -11,9 +11,13 @@ import ./tune { Tune }
 // A song or a link's lullaby, which waits while the parent is asked about it.
 pub data Offer { evening: Evening, question: Text }
 
+// A step for Undo. `openings` is how many songs and links had been opened by then.
+pub type Version { evening: Evening, openings: Int }
+
 pub var offered: Offer? = none
 pub var hides_detours = false
-pub var history = undo.History<Tune>.new()
+pub var history = undo.History<Version>.new()
+var openings = 0
 
 // Undo would erase what another tab has written, so it starts afresh when one does.
 live saved = storage.slot<Text>("evening", "", on.outside_change: @history.clear())
@@ -35,7 +39,7 @@ pub fn change_tune(make_change: fn(edit Tune)) {
   var changed = @evening.tune
   make_change(edit changed)
   if changed == @evening.tune { return }
-  @history.record(@evening.tune)
+  @history.record(current_version())
   change(it => it.tune = changed)
 }
 
@@ -50,20 +54,37 @@ pub fn accept_offer() {
 
 pub fn decline_offer() { @offered = none }
 
-// Undo brings back the tune that this replaces.
 fn open(opened: Evening) {
-  change_tune(it => it = opened.tune)
+  if opened != @evening {
+    @history.record(current_version())
+    @openings += 1
+  }
+
   change(it => it = opened)
 }
 
 pub fn undo_edit() {
-  var earlier = @evening.tune
-  if @history.undo(edit earlier) { change(it => it.tune = earlier) }
+  var earlier = current_version()
+  if @history.undo(edit earlier) { restore(earlier) }
 }
 
 pub fn redo_edit() {
-  var later = @evening.tune
-  if @history.redo(edit later) { change(it => it.tune = later) }
+  var later = current_version()
+  if @history.redo(edit later) { restore(later) }
+}
+
+fn current_version() -> Version { Version { evening: @evening, openings: @openings } }
+
+// An edit changed only the tune, so the tokens, the bedtime and the tempo stay as they are now. An
+// opening replaced those too.
+fn restore(version: Version) {
+  if version.openings == @openings {
+    change(it => it.tune = version.evening.tune)
+  } else {
+    change(it => it = version.evening)
+  }
+
+  @openings = version.openings
 }
 
 // The detours come back at any change, or its effect couldn't be seen.

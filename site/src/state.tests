@@ -158,3 +158,18 @@ test "Undo goes back through every evening exactly as it was, and Redo goes forw
     expect kept_in(tab) == later
   }
 }
+
+test "undoing a note leaves the bargain that was made since, and Redo keeps one after a link" {
+  tab = tab_with(evening_of("G:D-,C:C-~1~0~0~9~60"))
+  tab.click(hole(1, 2, :b))
+  tab.type("Bedtime", "12")
+  tab.click("Undo")
+  expect kept_in(tab)?.code() == "G:D-,C:C-~1~0~0~12~60"
+
+  tab.visit("/#F:A-,C:C-~0~1~0~4~120")
+  tab.click("Open it")
+  tab.click("Give a bear token")
+  tab.click("Undo")
+  tab.click("Redo")
+  expect kept_in(tab)?.code() == "F:A-,C:C-~0~1~1~4~120"
+}
