@@ -74,3 +74,11 @@ test "the speaker is given the score from the bar that's pressed, as soft as it 
     expect Speaker.play.calls[press].args.strikes == arrange(score[from..], 500)
   }
 }
+
+test "the keyboard can play from a bar that doesn't open a detour" {
+  tab = open_tab("/")
+  tab.focus("Play from bar 1, C")
+  tab.press("right")
+  tab.press("enter")
+  expect tab.texts(css(".bar[aria-current] small")) == ["2"]
+}
