@@ -66,3 +66,8 @@ test "nothing that's pressed at random takes the last chord off the bedtime bar"
     expect tab.texts(css(".bar.last > *")).filter(it => it != "") == [tab.value("Bedtime"), "C"]
   }
 }
+
+test "nothing is told only to a mouse that hovers" {
+  tab = open_tab("/")
+  expect tab.count(css("[title]")) == 0
+}

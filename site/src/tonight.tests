@@ -1,7 +1,7 @@
 import test_tabs { BrowserTab, css, open_tab }
 import ./arrangement { arrange }
 import ./evening { Evening }
-import ./helpers { FakeSpeaker, Sketch, fullest_evening }
+import ./helpers { FakeSpeaker, Sketch, evening_of, fullest_evening }
 import ./music { Pitch }
 import ./plan { Bedtime, Tokens }
 import ./score { Played, expand }
@@ -81,4 +81,23 @@ test "the keyboard can play from a bar that doesn't open a detour" {
   tab.press("right")
   tab.press("enter")
   expect tab.texts(css(".bar[aria-current] small")) == ["2"]
+}
+
+// The evenings have rocking, detours inside each other, and no detours at all.
+test "the arrow keys reach every bar of the diagram in turn, and stop at its ends" {
+  set_time_limit(120s)
+  evening =
+    each(fullest_evening(), evening_of("G:D-,C:C-~1~1~0~8~60"), evening_of("C:C-,C:C-~0~0~0~2~60"))
+  last = evening.bedtime - 1
+  tab = open_tab("/#{evening.code()}")
+  tab.focus(css("#bar-0"))
+  for at in 1..=last + 1 {
+    tab.press("right")
+    expect tab.is_focused(css("#bar-{min(at, last)}"))
+  }
+
+  for at in reverse -1..last {
+    tab.press("left")
+    expect tab.is_focused(css("#bar-{max(at, 0)}"))
+  }
 }
