@@ -1,6 +1,7 @@
 // Draws the score as boxes within boxes. A detour sits inside the lullaby, and one that stalls
 // another detour sits inside that.
 import icons { Icon }
+import widgets/list_keys
 import ./music { Bar, Pitch }
 import ./score { Played }
 import ./scrolling
@@ -78,7 +79,8 @@ view BarCard(score: [Played], at: Int, current: Int?, on.pick: Int) {
   played = score[at]
   is_last = at == score.size - 1
 
-  // The Tab key stops only where the music starts, and where a detour does.
+  // The Tab key stops only where the music starts, and where a detour does. The arrow keys
+  // reach the rest.
   <button
     id="bar-{at}"
     class="plain bar"
@@ -87,11 +89,20 @@ view BarCard(score: [Played], at: Int, current: Int?, on.pick: Int) {
     aria-current={if current == at { "true" }}
     tabindex={if at == 0 or played.opens_detour() { 0 } else { -1 }}
     on.click={on.pick(at)}
+    on.keydown={move_focus(event, at, score.size)}
   >
     <small>{at + 1}</small>
     <Melody bar={played.bar} loudness={played.loudness()}/>
     <b>{played.bar.chord.label}</b>
   </button>
+}
+
+fn move_focus(event: KeyEvent, from: Size, bars: Size) {
+  if event.ctrl or event.meta or event.alt { return }
+  move = list_keys.move_for(event.key, :row) else return
+  to = list_keys.item_after(move, from, bars, :stop, _ => true) else return
+  Window.focus("bar-{to}")
+  event.prevent_default()
 }
 
 // The notes are dots, which shrink as the lullaby gets softer.

@@ -23,6 +23,7 @@ pub view Editor(tune: Tune) {
     </div>
     <p class="hint">
       "Press a spot to put a note there, and again to take it away. The shaded rows suit the bar's chord."
+      " The last chord is always C, which is home."
       <span class="wide-only">" You can also type A to G, and Space for a gap."</span>
     </p>
     <Roll tune={tune}/>

@@ -78,7 +78,6 @@ view ChordPicker(bar: Bar, index: Int, is_last: Bool) {
     aria-label="Chord of bar {index + 1}"
     class.clashes={not bar.is_in_tune()}
     disabled={is_last}
-    title={if is_last { "A lullaby always ends on the home chord" }}
     value={bar.chord}
     on.change={pick_chord(index, value)}
   >
