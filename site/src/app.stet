@@ -41,6 +41,11 @@ view Page() {
       <p class="muted">
         "Give a toddler tokens for putting off the last chord. It still arrives at bedtime."
       </p>
+      if state.is_save_unreadable {
+        <p class="alert warning" role="alert">
+          "Your saved lullaby couldn't be read, so this one stands in for it."
+        </p>
+      }
     </header>
     <Nursery scene={player.scene}/>
     <Tonight/>

@@ -1,4 +1,5 @@
 // The evening that the page shows, and the ways to change it.
+import json
 import storage
 import extra/undo
 import ./detours { Token }
@@ -20,7 +21,10 @@ pub var history = undo.History<Version>.new()
 var openings = 0
 
 // Undo would erase what another tab has written, so it starts afresh when one does.
-live saved = storage.slot<Text>("evening", "", on.outside_change: @history.clear())
+live saved =
+  storage.slot<Text>("evening", "", from_text: read_saved, on.outside_change: @history.clear())
+
+pub live is_save_unreadable = @saved.is_unreadable
 
 pub live evening = Evening.from_code(@saved.value) else Song.own.evening(usual_tokens)
 pub live plan = @evening.plan()
@@ -28,6 +32,12 @@ live expanded = expand(@plan)
 
 // The bars that are drawn and played.
 pub live score = if @hides_detours { without_detours(@expanded) } else { @expanded }
+
+// The slot keeps a copy of any text that this refuses, before it saves over it.
+fn read_saved(text: Str) -> Text? {
+  code = try json.try_decode<Text>(text)
+  if Evening.from_code(code) is none { none } else { code }
+}
 
 pub fn set_tokens(token: Token, count: TokenCount) { change(it => it.tokens.set(token, count)) }
 
