@@ -60,7 +60,8 @@ pub proof fn every_note_softens(strength: F64, earlier: Played, later: Played) {
   prove softer <= 0.901 * louder
 }
 
-// This isn't told how many delays there have been, so it can't make up for them.
+// This isn't told how many delays there have been. It does know a detour's bars from the others,
+// and only tests show that it strikes them no harder.
 fn at_full_volume(bar: Bar, part: Part, is_last: Bool, beat_ms: Int) -> List<Strike> {
   claim every strike in result { 0.1 <= strike.strength <= 1.0 }
 

@@ -22,6 +22,12 @@ pub type Tune { pub readonly meter: Meter, pub readonly bars: List<Bar> }
 pub fn Tune.of(meter: Meter, take bars: List<Bar>) -> Tune? {
   claim if result is some(tune) { tune.meter == meter and tune.bars == old bars }
 
+  // Every lullaby is accepted, or one that was saved might not open again.
+  claim (result is not none)
+    == (fewest_bars <= old bars.size <= most_bars
+      and (old bars)[old bars.size - 1].chord == :c
+      and every bar in old bars { bar.notes.size == meter.beats })
+
   if not (fewest_bars <= bars.size <= most_bars) { return none }
   if bars.any(bar => bar.notes.size != meter.beats) { return none }
   if bars[bars.size - 1].chord != home { return none }
@@ -53,11 +59,21 @@ pub fn Tune.set_chord(edit self, index: Int, chord: Chord) {
 }
 
 pub fn Tune.add_bar(edit self) {
+  claim @meter == old @meter and @bars.size == min(old @bars.size + 1, most_bars)
+  claim @bars[..old @bars.size] == old @bars
+  claim every bar in @bars[old @bars.size..] { bar.first_note() is none }
+
   if @bars.size < most_bars { @bars.push(Bar.empty(home, @meter.beats)) }
 }
 
 // Removes the last bar. The one before it then ends the tune, so it takes the home chord.
 pub fn Tune.remove_bar(edit self) {
+  claim @meter == old @meter and @bars.size == max(old @bars.size - 1, fewest_bars)
+  claim every at, bar in @bars {
+    bar.notes == (old @bars)[at].notes
+      and (at == @bars.size - 1 or bar.chord == (old @bars)[at].chord)
+  }
+
   if @bars.size == fewest_bars { return }
   last = @bars.size - 2
   @bars.truncate(last + 1)
