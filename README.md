@@ -9,10 +9,10 @@ places where the tune is about to end, and spends each token on a musical way of
 | Another story | The approach is repeated | 1 to 4 |
 | A missing bear | The last phrase comes round again at half speed | 2, 4 or 6 |
 
-Press **Play**, or any bar of the diagram. Give or take tokens and move bedtime to see the detours
-rearrange themselves. Below that, press spots on the strip to write a melody, and pick a chord for
-each bar. The lullaby is kept in the browser, and can be shared as a link or a WAV file. The page
-works out every sample of the sound itself.
+Press **Play**, or any bar of the diagram, where the arrow keys go from bar to bar. Give or take
+tokens and move bedtime to see the detours rearrange themselves. Below that, press spots on the strip
+to write a melody, and pick a chord for each bar. The lullaby is kept in the browser, and can be
+shared as a link or a WAV file. The page works out every sample of the sound itself.
 
     stet run --watch     # serves it at http://127.0.0.1:8080, and needs Node 22.15 or later
     stet test            # some of the tests need Chromium
@@ -22,6 +22,20 @@ works out every sample of the sound itself.
 
 It's written in Stet, whose pages are experimental. It has only been tried in Chromium.
 
+## Questions for the owner
+
+- **May the home chord come early and be held?** A tune can end G, C, C, as it does after **Add a
+  bar**. The detours then stall the first C, which comes a bar before bedtime, and the second is
+  struck on the bedtime bar. The page could instead insist that the last bar is an ending.
+- **Should an edit that drops notes ask first?** Going from 3 beats to 2 and back loses every third
+  beat, and removing a bar also turns the new last chord to C. Only Undo brings them back.
+- **Is a lot of rocking all right?** With no tokens and the latest bedtime, a tune of 2 bars comes
+  after 78 of rocking. The page could instead refuse a bedtime that the tokens can't fill.
+- **Must the latest edits outlast a crash?** A browser that's killed can lose up to a minute of them.
+  Stet's `:unsent` storage would keep them, but what people have saved would have to be moved there.
+- **Should it stop if the device pauses the sound,** as a phone may for a call? The diagram now goes
+  on, and is ahead of the sound when that comes back.
+
 ## Where the brief is silent
 
 - **Time to spare.** Detours grow to fill the time before bed. If they still can't, the lullaby
@@ -29,8 +43,8 @@ It's written in Stet, whose pages are experimental. It has only been tried in Ch
   earlier bedtime. **Remove the detours** takes the rocking away too.
 - **An ending** is a bar of C after G, G7 or F, in which the melody begins on a note of the chord
   and rests on it for more than half the bar. In the last bar, the melody may do anything.
-- **An opening chord fits** if it can follow the chord before it, and holds the first note that's
-  sung over it. Dm, F, G, G7, Am and A♭ can follow G, G7 or F. Em and E♭ can follow only G, and Fm
+- **An opening chord fits** if it can follow the chord before it, and holds its bar's first note, if
+  there is one. Dm, F, G, G7, Am and A♭ can follow G, G7 or F. Em and E♭ can follow only G, and Fm
   only F. There are no other pairs, so the home chord never fits.
 - **A surprise chord** is A♭, Am, Fm, F, Em or E♭, and is never the chord that's already playing.
 - **Nesting.** Each detour stops one step from home, so the next can stall it in turn. The diagram
@@ -38,6 +52,10 @@ It's written in Stet, whose pages are experimental. It has only been tried in Ch
 - **Limits.** A tune is in C, has 2 to 32 bars with one chord in each, and ends on C. There are up to
   four tokens of each kind. Bedtime is at most bar 80, and a tune that outgrows it pushes it later.
 - **Any change stops the music,** so that what's heard is always what's shown.
+- **One lullaby is kept.** The page asks before a song or a link replaces it, unless it's a song that
+  hasn't been changed. A song keeps the tokens, and a link brings its own.
+- **Undo** takes back an edit to the tune, or all that a song or a link replaced. It forgets its steps
+  at a reload, or when another tab makes a change.
 
 ## What's proved
 
@@ -59,16 +77,17 @@ plan.stet.
 
 **The musical judgments** are exactly those that are described above: which notes a chord holds,
 which bars are endings, which chords can follow which, which detours are on offer and where they
-fit, and the notes that each plays. Setting a note, a chord or the meter changes only what it should.
-The claims are in music.stet, endings.stet, detours.stet and tune.stet.
+fit, and the notes that each plays. Setting a note, a chord or the meter, or adding or removing a
+bar, changes only what it should. The claims are in music.stet, endings.stet, detours.stet and
+tune.stet.
 
 **The notes** that are made from a score have their claims in arrangement.stet.
 
 - Every bar is sounded, and each note is struck within its own bar, at any tempo that can be set.
 - The music box plays just the bar's melody, on its beats. The harp plays only notes of the bar's
   chord, with the root on the first beat.
-- Every note of both instruments is scaled by its bar's volume, so it's weaker after more delays
-  than after fewer, and is never silenced.
+- Every note of both instruments is scaled by its bar's volume, and never down to nothing. Of two
+  that are struck equally hard, the one after more delays is weaker.
 
 The proofs stop at those notes. They say nothing of a call that panics, but turning a plan into a
 score is proved not to.
@@ -77,12 +96,12 @@ score is proved not to.
 
 - That the search always gives an answer, spends as many tokens as possible, and then leaves the
   fewest spare bars. It's compared with an exhaustive one on generated tunes.
-- How hard each note is struck before it's softened, the harp's pattern and its flats, and when
-  it's damped.
+- How hard each note is struck before it's softened, and so that a detour really sounds softer. Also
+  the harp's pattern and its flats, and when it's damped.
 - The samples: each key's pitch, timing, twelve delays' softening, and that they don't clip.
-- Everything on the page, including the words for a reason, the editor, saving and links. The diagram
-  is read back and compared with the score on generated tunes. On fixed ones, the speaker is given
-  that score, and the download has the diagram's melody and the same samples as Play.
+- Everything on the page, including the words for a reason, the editor, Undo, saving and links. The
+  diagram is read back and compared with the score on generated tunes. On fixed ones, the speaker is
+  given that score, and the download has the diagram's melody and the same samples as Play.
 - That the page makes a sound. site/test/sound.mjs plays the built site in Chromium, and records what
   reaches the loudspeaker. That has to match the download, stop at Stop, and never be two playings at
   once. The other tests use a fake speaker.
@@ -91,7 +110,8 @@ Nothing checks that it sounds good, or that these rules suit a musician's ear.
 
 ## What's checked as it runs
 
-- A link or a saved lullaby is refused unless it's within the limits above.
+- A link or a saved lullaby is refused unless it's within the limits above, and the page says so. A
+  saved one is then kept in the browser's storage, under "evening.unread", before it's written over.
 - Each sound is measured before it's played or saved. One that would clip is turned down as a whole.
 
 ## The code
@@ -103,9 +123,9 @@ It's all in site/src.
 | The rules | music, tune, endings, detours, plan, search and score, in that order |
 | The sound | arrangement, synth, wav and speaker |
 | The state | evening, state and player |
-| The views | app, bargain, tonight, diagram, nursery, toddler, editor, roll, findings and sharing |
+| The views | app, bargain, tonight, diagram, nursery, toddler, editor, roll, findings, question and sharing |
 
-It uses Stet's look, icons, menus, dialog, toasts, shortcuts and extra/undo. It leaves out
+It uses Stet's look, icons, menus, dialog, toasts, shortcuts, list_keys and extra/undo. It leaves out
 extra/tree_view, which draws rows to open and close, because the diagram has to show time from left
-to right. It leaves out widgets/list_keys, because in the melody Up and Down change a note while
-Left and Right move, and letters are notes.
+to right. The melody does without list_keys, because there Up and Down change a note while Left and
+Right move, and letters are notes.
