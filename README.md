@@ -24,25 +24,23 @@ It's written in Stet, whose pages are experimental. It has only been tried in Ch
 
 ## Questions for the owner
 
-- **May the home chord come early and be held?** A tune can end G, C, C, as it does after **Add a
-  bar**. The detours then stall the first C, which comes a bar before bedtime, and the second is
-  struck on the bedtime bar. The page could instead insist that the last bar is an ending.
 - **Should an edit that drops notes ask first?** Going from 3 beats to 2 and back loses every third
   beat, and removing a bar also turns the new last chord to C. Only Undo brings them back.
-- **Is a lot of rocking all right?** With no tokens and the latest bedtime, a tune of 2 bars comes
-  after 78 of rocking. The page could instead refuse a bedtime that the tokens can't fill.
-- **Must the latest edits outlast a crash?** A browser that's killed can lose up to a minute of them.
-  Stet's `:unsent` storage would keep them, but what people have saved would have to be moved there.
 - **Should it stop if the device pauses the sound,** as a phone may for a call? The diagram now goes
   on, and is ahead of the sound when that comes back.
 
 ## Where the brief is silent
 
 - **Time to spare.** Detours grow to fill the time before bed. If they still can't, the lullaby
-  starts late, after some bars of rocking on the home chord with no melody. The page then offers an
-  earlier bedtime. **Remove the detours** takes the rocking away too.
+  starts late, after some bars of rocking on the home chord with no melody. Rocking may fill any
+  spare time, so the page offers an earlier bedtime but never refuses one for it. **Remove the
+  detours** takes the rocking away too.
 - **An ending** is a bar of C after G, G7 or F, in which the melody begins on a note of the chord
   and rests on it for more than half the bar. In the last bar, the melody may do anything.
+- **The last chord** is the one in the last bar that the parent wrote, even if the tune ends G, C, C.
+  No token can stall it unless that bar is an ending. If it isn't, the tune still plays, and the page
+  asks for G, G7 or F in the last bar but one. It does so beside the list of endings, or in place of
+  the list if there are none.
 - **An opening chord fits** if it can follow the chord before it, and holds its bar's first note, if
   there is one. Dm, F, G, G7, Am and A♭ can follow G, G7 or F. Em and E♭ can follow only G, and Fm
   only F. There are no other pairs, so the home chord never fits.
@@ -54,6 +52,7 @@ It's written in Stet, whose pages are experimental. It has only been tried in Ch
 - **Any change stops the music,** so that what's heard is always what's shown.
 - **One lullaby is kept.** The page asks before a song or a link replaces it, unless it's a song that
   hasn't been changed. A song keeps the tokens, and a link brings its own.
+- **A browser that's killed may lose the latest edits,** up to about a minute of them.
 - **Undo** takes back an edit to the tune, or all that a song or a link replaced. It forgets its steps
   at a reload, or when another tab makes a change.
 
