@@ -34,7 +34,7 @@ export async function openPage(address, { setup, files }) {
   await send("Page.navigate", { url }, sessionId)
 
   async function run(expression, userGesture = false) {
-    const options = { expression, userGesture, returnByValue: true }
+    const options = { expression, userGesture, awaitPromise: true, returnByValue: true }
     const reply = await send("Runtime.evaluate", options, sessionId)
     if (reply.exceptionDetails) throw new Error(`${expression}: ${reply.result.description}`)
     return reply.result.value

@@ -1,5 +1,6 @@
 // Opens the built page in Chromium, and records what reaches the loudspeaker.
 import assert from "node:assert/strict"
+import { isDeepStrictEqual } from "node:util"
 import { openPage, until } from "./chromium.mjs"
 
 export const rate = 24_000
@@ -15,10 +16,16 @@ function wiretap() {
 
     constructor(options) {
       super(options)
+      window.audio = this
       window.heardRate = this.sampleRate
       this.audioWorklet.addModule("/recorder.js").then(() => {
         const recorder = new AudioWorkletNode(this, "recorder")
-        recorder.port.onmessage = ({ data }) => window.heard.push(...data)
+        let caughtUp
+        recorder.port.onmessage = ({ data }) => data ? window.heard.push(...data) : caughtUp()
+        window.catchUp = () => new Promise(resolve => {
+          caughtUp = resolve
+          recorder.port.postMessage(null)
+        })
         this.#tap.connect(recorder).connect(super.destination)
       })
     }
@@ -36,13 +43,42 @@ export function holdNextSound() {
   }
 }
 
-// It runs on the audio's own clock, so a busy machine makes it lose nothing.
+// It runs on the audio's own clock, so a busy machine makes it lose nothing. It answers a message
+// with null, which arrives after all that it has recorded so far.
 const recorder = `registerProcessor("recorder", class extends AudioWorkletProcessor {
+  constructor() {
+    super()
+    this.port.onmessage = () => this.port.postMessage(null)
+  }
+
   process([[samples]]) {
     this.port.postMessage(samples ?? new Float32Array(128))
     return true
   }
 })`
+
+// This runs in the page, and reads all that it shows of the playing.
+function readScreen() {
+  const texts = selector => [...document.querySelectorAll(selector)].map(it => it.textContent)
+  return {
+    buttons: texts("button").filter(it => ["Play", "Stop", "Listen", "Enough"].includes(it)),
+    lit: texts(".bar[aria-current] small, .sounding .number"),
+    speech: texts(".speech"),
+    alerts: texts(".alert"),
+  }
+}
+
+// What the page shows when it's stopped.
+export const atRest = {
+  buttons: ["Play", "Listen"],
+  lit: [],
+  speech: ["I'm not even tired."],
+  alerts: [],
+}
+
+export function interruptedAt(bar) {
+  return { ...atRest, alerts: [`The sound was interrupted at bar ${bar}. Press that bar to go on.`] }
+}
 
 export function holds(whole, part) {
   for (let at = 0; at + part.length <= whole.length; at++) {
@@ -79,5 +115,23 @@ export async function openRecordedPage(address) {
     return Array.from({ length }, (_, i) => file.readInt16LE(44 + 2 * i) / 32767)
   }
 
-  return { ...page, download, listen, now, pressAndHear }
+  // Resumes the audio as a device does after a call, and listens for a second.
+  async function resumesInSilence() {
+    await page.run("catchUp()")
+    const paused = await now()
+    await page.run("audio.resume()")
+    return (await listen(paused, rate)).every(sample => sample == 0)
+  }
+
+  const shown = () => page.run(`(${readScreen})()`)
+
+  // The page has a moment to hear of a change, but not long enough for a playing to end by itself.
+  async function expectShown(expected) {
+    const deadline = Date.now() + 3000
+    const isShown = async () => isDeepStrictEqual(await shown(), expected)
+    await until("the page", () => Date.now() > deadline || isShown())
+    assert.deepEqual(await shown(), expected)
+  }
+
+  return { ...page, download, expectShown, listen, now, pressAndHear, resumesInSilence, shown }
 }
