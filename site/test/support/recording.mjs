@@ -98,14 +98,15 @@ export async function openRecordedPage(address) {
     return page.run(`heard.slice(${from}, ${from + size})`)
   }
 
-  // Presses a button, and gives the moment by which its sound has begun.
-  async function pressAndHear(label) {
-    const pressed = await now()
-    await page.press(label)
-    const isHeard = () => page.run(`heard.slice(${pressed}).some(it => it > 0.05)`)
-    await until(`a sound after "${label}"`, isHeard)
+  // Starts a sound, and gives the moment by which it has begun.
+  async function hear(what, start) {
+    const before = await now()
+    await start()
+    await until(what, () => page.run(`heard.slice(${before}).some(it => it > 0.05)`))
     return now()
   }
+
+  const pressAndHear = label => hear(`a sound after "${label}"`, () => page.press(label))
 
   async function download() {
     await page.press("Download the sound")
@@ -133,5 +134,5 @@ export async function openRecordedPage(address) {
     assert.deepEqual(await shown(), expected)
   }
 
-  return { ...page, download, expectShown, listen, now, pressAndHear, resumesInSilence, shown }
+  return { ...page, download, expectShown, hear, listen, now, pressAndHear, resumesInSilence, shown }
 }
