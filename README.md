@@ -26,8 +26,6 @@ It's written in Stet, whose pages are experimental. It has only been tried in Ch
 
 - **Should an edit that drops notes ask first?** Going from 3 beats to 2 and back loses every third
   beat, and removing a bar also turns the new last chord to C. Only Undo brings them back.
-- **Should it stop if the device pauses the sound,** as a phone may for a call? The diagram now goes
-  on, and is ahead of the sound when that comes back.
 
 ## Where the brief is silent
 
@@ -50,6 +48,11 @@ It's written in Stet, whose pages are experimental. It has only been tried in Ch
 - **Limits.** A tune is in C, has 2 to 32 bars with one chord in each, and ends on C. There are up to
   four tokens of each kind. Bedtime is at most bar 80, and a tune that outgrows it pushes it later.
 - **Any change stops the music,** so that what's heard is always what's shown.
+- **If the device pauses the sound,** as a phone may for a call, the lullaby or Listen stops, as it
+  does at Stop. Nothing that was sounding comes back, not even a fade or a single note. If the lullaby
+  was playing, the page names the diagram's bar until the next playing or change. Once the last bar is
+  over, nothing is said and the toddler sleeps on, though its chord may still have been ringing.
+- **A browser that makes no sound from the start** still lets you watch.
 - **One lullaby is kept.** The page asks before a song or a link replaces it, unless it's a song that
   hasn't been changed. A song keeps the tokens, and a link brings its own.
 - **A browser that's killed may lose the latest edits,** up to about a minute of them.
@@ -103,7 +106,10 @@ score is proved not to.
   given that score, and the download has the diagram's melody and the same samples as Play.
 - That the page makes a sound. site/test/sound.mjs plays the built site in Chromium, and records what
   reaches the loudspeaker. That has to match the download, stop at Stop, and never be two playings at
-  once. The other tests use a fake speaker.
+  once.
+- That a pause stops it for good. Beside that script, interruption.mjs and pauses.mjs suspend each kind
+  of sound, resume it, and have to record silence. No real phone has been tried. The page tests use a
+  fake speaker.
 
 Nothing checks that it sounds good, or that these rules suit a musician's ear.
 

@@ -64,11 +64,21 @@ pub fn strength_of(key: Int, samples: [F32], at_ms: Int) -> F64 {
   2.0 * (x * x + y * y).sqrt() / F64(size)
 }
 
-pub data FakeSpeaker {}
+// A test sets `is_paused` to have the device pause the sound.
+pub shared data FakeSpeaker { is_paused: Bool = false }
 
 pub FakeSpeaker is Speaker {
-  fn play(self, _strikes: [Strike]) -> Speaker.play { :playing }
+  fn play(edit self, _strikes: [Strike]) -> Speaker.play {
+    @is_paused = false
+    :playing
+  }
+
   fn hush(self) {}
+
+  // From a fake, :timed_out means "nothing yet".
+  fn wait_for_interruption(self) -> Speaker.wait_for_interruption {
+    if @is_paused { :interrupted } else { :timed_out }
+  }
 }
 
 pub fn hole(bar: Int, beat: Int, pitch: Pitch) -> Text {

@@ -6,7 +6,7 @@ import ./score { Played, without_detours }
 import ./speaker { Speaker }
 import ./state
 
-type Phase = awake | rehearsing(at: Int) | singing(at: Int) | asleep
+type Phase = awake | rehearsing(at: Int) | singing(at: Int) | interrupted(at: Int) | asleep
 
 var phase = Phase.awake
 
@@ -16,6 +16,9 @@ var may_be_sounding = false
 // This is true if the browser wouldn't make a sound. The lullaby then goes by in silence.
 pub var is_silent = false
 
+// This is true while the bars go by with a sound that has begun.
+var follows_sound = false
+
 // The score may get shorter a moment before the playing stops.
 pub live current_bar = if @phase is :singing(at) and at < state.score.size {
   some(at)
@@ -24,6 +27,8 @@ pub live current_bar = if @phase is :singing(at) and at < state.score.size {
 }
 
 pub live rehearsed_bar = if @phase is :rehearsing(at) { some(at) } else { none }
+
+pub live interrupted_bar = if @phase is :interrupted(at) { some(at) } else { none }
 
 pub live scene = match @current_bar {
   some(at) => scene_at(state.score, at)
@@ -44,6 +49,7 @@ action perform(score: List<Played>, from: Int, is_rehearsal: Bool = false) {
   reach(from, is_rehearsal)
   @may_be_sounding = true
   @is_silent = await Speaker.play(arrange(score[from..], beat_ms)) is not :playing
+  @follows_sound = not @is_silent
 
   // Each wait is measured from the start, so that late timers don't add up.
   start = Clock.monotonic()
@@ -52,6 +58,7 @@ action perform(score: List<Played>, from: Int, is_rehearsal: Bool = false) {
     await sleep(bar_time * (at - from + 1) - (Clock.monotonic() - start))
   }
 
+  @follows_sound = false
   @phase = if is_rehearsal { :awake } else { :asleep }
 }
 
@@ -62,6 +69,7 @@ fn reach(at: Int, is_rehearsal: Bool) {
 pub fn stop() {
   if @may_be_sounding { Speaker.hush() }
   @may_be_sounding = false
+  @follows_sound = false
   perform.stop()
   @phase = :awake
 }
@@ -82,4 +90,13 @@ task stop_at_any_change {
   restart on state.evening, state.hides_detours
 
   stop()
+}
+
+task stop_when_interrupted {
+  run while @follows_sound
+
+  _ = await Speaker.wait_for_interruption()
+  reached = @current_bar
+  stop()
+  if reached is some(at) { @phase = :interrupted(at) }
 }

@@ -129,3 +129,91 @@ test "listening in the editor takes over from the lullaby, and plays the tune al
   tab.click("Enough")
   expect tab.count(css(".sounding")) == 0 and Speaker.hush.calls.size == 1
 }
+
+fn interrupt() {
+  Speaker.is_paused = true
+  wait(10ms)
+}
+
+fn alerts(tab: BrowserTab) -> List<Text> { tab.texts(css(".alert")) }
+
+test "an interruption stops the lullaby, wakes the toddler and names the bar" {
+  set_time_limit(120s)
+  tab = open_tab("/")
+  tab.click("Play")
+  wait(bar_time * 2 + 100ms)
+  interrupt()
+  for _ in 0..2 {
+    expect alerts(tab) == ["The sound was interrupted at bar 3. Press that bar to go on."]
+    expect lit_bars(tab) == [] and tab.is_visible("Play") and tab.is_visible("I'm not even tired.")
+    wait(1m)
+  }
+
+  expect Speaker.play.calls.size == 1
+}
+
+test "the bar that's named is the diagram's, wherever the playing began" {
+  set_time_limit(120s)
+  (link, hides_detours, pressed, named) = each(
+    ("/", false, "Play from bar 11, G7", 12),
+    ("/", true, "Play from bar 7, G7", 8),
+    ("/#G:D--,C:C--~0~0~0~9~100", false, "Play from bar 4, C", 5),
+  )
+
+  tab = open_tab(link)
+  if hides_detours { tab.click("Remove the detours") }
+  tab.click(pressed)
+  wait(bar_time + 100ms)
+  interrupt()
+  expect alerts(tab) == ["The sound was interrupted at bar {named}. Press that bar to go on."]
+}
+
+test "an interrupted lullaby goes on to bedtime from the bar that's pressed" {
+  set_time_limit(120s)
+  tab = open_tab("/")
+  tab.click("Play from bar 11, G7")
+  interrupt()
+  expect alerts(tab) == ["The sound was interrupted at bar 11. Press that bar to go on."]
+  tab.click("Play from bar 11, G7")
+  expect alerts(tab) == [] and lit_bars(tab) == ["11"]
+  wait(bar_time * 11 + 100ms)
+  expect lit_bars(tab) == ["22"] and Speaker.play.calls.size == 2
+  expect Speaker.play.calls[1].args.strikes == Speaker.play.calls[0].args.strikes
+}
+
+test "the sentence about an interruption goes at the next playing or change" {
+  set_time_limit(120s)
+  tab = open_tab("/")
+  tab.click("Play")
+  interrupt()
+  expect alerts(tab).size == 1
+  tab.click(each("Play", "Listen", "Give a bear token", "Remove the detours", "Add a bar"))
+  expect alerts(tab) == []
+}
+
+test "an interruption stops Listen, and nothing is said" {
+  tab = open_tab("/")
+  tab.click("Listen")
+  interrupt()
+  expect tab.is_visible("Listen") and tab.count(css(".sounding")) == 0 and alerts(tab) == []
+}
+
+test "an interruption changes nothing once the lullaby has been stopped or has ended" {
+  tab = open_tab("/")
+  tab.click("Play from bar 22, C")
+  if each(true, false) { tab.click("Stop") }
+  wait(bar_time + 100ms)
+  before = tab.screen()
+  interrupt()
+  expect tab.screen() == before and alerts(tab) == []
+}
+
+test "a lullaby that began with no sound can't be interrupted" {
+  tab = open_tab("/")
+  Speaker.play.answer_next(:unavailable)
+  tab.click("Play")
+  interrupt()
+  wait(bar_time)
+  expect alerts(tab) == ["This browser wouldn't make a sound, so you can only watch."]
+  expect lit_bars(tab) == ["2"]
+}

@@ -37,6 +37,11 @@ pub view Tonight() {
         "This browser wouldn't make a sound, so you can only watch."
       </p>
     }
+    if player.interrupted_bar is some(at) {
+      <p class="alert warning" role="alert">
+        "The sound was interrupted at bar {at + 1}. Press that bar to go on."
+      </p>
+    }
     <Diagram score={state.score} current={player.current_bar} on.pick={player.play(value)}/>
   </section>
 }
