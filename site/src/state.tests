@@ -186,3 +186,12 @@ test "a saved lullaby that can't be read is reported, and isn't erased by the ne
   expect tab.stored(:local, "evening.unread") == damaged and was_reported
   expect notes_in(tab, 1) == "EFG" and not tab.is_visible(warning)
 }
+
+test "trying fewer beats and going back doesn't lose notes without a word" {
+  tab = open_tab("/")
+  tab.type("Beats", "2")
+  tab.press("escape")
+  tab.type("Beats", "3")
+  tab.reload()
+  expect tab.count(css(".punched")) == 17
+}
