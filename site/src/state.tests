@@ -1,8 +1,10 @@
 import test_tabs { BrowserTab, css, open_tab }
 import ./helpers { FakeSpeaker, Sketch, evening_of, hole, notes_in, tune_of }
 import ./music { Pitch }
+import ./notation
 import ./plan { Tokens }
 import ./speaker { Speaker }
+import ./tune { Meter }
 
 with test_tabs, Speaker = FakeSpeaker {}
 
@@ -194,4 +196,44 @@ test "trying fewer beats and going back doesn't lose notes without a word" {
   tab.type("Beats", "3")
   tab.reload()
   expect tab.count(css(".punched")) == 17
+}
+
+// Counts the letters that are saved for a tune's notes, so it shares nothing with the page's count.
+fn saved_notes(tune: Tune) -> Int {
+  notation.write_bars(tune.bars)
+    .split(',')
+    .list()
+    .sum(bar => { bar[bar.size - tune.meter.beats..].replace("-", "").size })
+}
+
+fn expect_no_note_lost_unasked(tune: Tune, meter: Meter) {
+  mine = Evening { tune, tokens: Tokens {}, bedtime: 2, tempo: 60 }
+  var wanted = copy mine
+  wanted.tune.set_meter(meter)
+  lost = saved_notes(mine.tune) - saved_notes(wanted.tune)
+
+  tab = tab_with(mine)
+  tab.type("Beats", meter.label)
+  if lost > 0 {
+    notes = if lost == 1 { "1 note" } else { "{lost} notes" }
+    expect kept_in(tab)?.code() == mine.code()
+    expect tab.texts(css("dialog h2")) == ["Changing to {meter.beats} beats drops {notes}."]
+    tab.click("Drop them")
+  }
+
+  expect kept_in(tab)?.code() == wanted.code() and tab.count(css("dialog")) == 0
+}
+
+test "no change of beats loses a note until the parent agrees to just that many" (
+  sketch: Sketch,
+  meter: Meter,
+) {
+  set_time_limit(300s)
+  expect_no_note_lost_unasked(sketch.tune(), meter)
+}
+
+test "a note on the very last beat is asked about, from any meter to any other" {
+  set_time_limit(120s)
+  gaps = "-".repeat(each(Meter.all).beats - 1)
+  expect_no_note_lost_unasked(tune_of("G:D{gaps},C:{gaps}C"), each(Meter.all))
 }
