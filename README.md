@@ -22,11 +22,6 @@ shared as a link or a WAV file. The page works out every sample of the sound its
 
 It's written in Stet, whose pages are experimental. It has only been tried in Chromium.
 
-## Questions for the owner
-
-- **Should an edit that drops notes ask first?** Going from 3 beats to 2 and back loses every third
-  beat, and removing a bar also turns the new last chord to C. Only Undo brings them back.
-
 ## Where the brief is silent
 
 - **Time to spare.** Detours grow to fill the time before bed. If they still can't, the lullaby
@@ -53,6 +48,9 @@ It's written in Stet, whose pages are experimental. It has only been tried in Ch
   was playing, the page names the diagram's bar until the next playing or change. Once the last bar is
   over, nothing is said and the toddler sleeps on, though its chord may still have been ringing.
 - **A browser that makes no sound from the start** still lets you watch.
+- **A change of Beats asks first if it would drop notes,** and says how many. Keeping them, or closing
+  the question, changes nothing. Dropping them is one step for Undo. The question closes if the tune
+  changes meanwhile, as from another tab. **Remove the last bar** doesn't ask.
 - **One lullaby is kept.** The page asks before a song or a link replaces it, unless it's a song that
   hasn't been changed. A song keeps the tokens, and a link brings its own.
 - **A browser that's killed may lose the latest edits,** up to about a minute of them.
@@ -82,6 +80,9 @@ which bars are endings, which chords can follow which, which detours are on offe
 fit, and the notes that each plays. Setting a note, a chord or the meter, or adding or removing a
 bar, changes only what it should. The claims are in music.stet, endings.stet, detours.stet and
 tune.stet.
+
+**A change of beats** drops exactly as many notes as are counted for the question. If that's none,
+every note stays where it was. The claims are in tune.stet. That the page asks first is only tested.
 
 **The notes** that are made from a score have their claims in arrangement.stet.
 

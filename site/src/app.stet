@@ -6,7 +6,7 @@ import ./bargain { Bargain }
 import ./editor { Editor }
 import ./nursery { Nursery }
 import ./player
-import ./question { Question }
+import ./question { OfferQuestion, TrimQuestion }
 import ./sharing { Sharing }
 import ./speaker { BrowserSpeaker, Speaker }
 import ./state
@@ -52,7 +52,8 @@ view Page() {
     <Bargain plan={state.plan}/>
     <Editor tune={state.evening.tune}/>
     <Sharing/>
-    <Question/>
+    <OfferQuestion/>
+    <TrimQuestion/>
     <toasts.ToastList/>
   </main>
 }

@@ -85,7 +85,7 @@ fn start_from(song: Song) {
 view Shape(tune: Tune) {
   <label class="tools">
     "Beats"
-    <select value={tune.meter} on.change={state.change_tune(it => it.set_meter(value))}>
+    <select value={tune.meter} on.change={state.choose_meter(value)}>
       for meter in Meter.all { <option value={meter.name}>{meter.label}</option> }
     </select>
   </label>

@@ -61,6 +61,7 @@ test "edits can be undone and redone, even a change of meter that drops notes" {
   tab = open_tab("/")
   expect tab.is_disabled("Undo")
   tab.type("Beats", "2")
+  tab.click("Drop them")
   tab.click("Remove the last bar")
   expect notes_in(tab, 3) == "BG" and tab.is_visible("7 bars")
   tab.click("Undo")

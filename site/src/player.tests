@@ -217,3 +217,11 @@ test "a lullaby that began with no sound can't be interrupted" {
   expect alerts(tab) == ["This browser wouldn't make a sound, so you can only watch."]
   expect lit_bars(tab) == ["2"]
 }
+
+test "a change of beats that's turned down doesn't stop it" {
+  tab = open_tab("/")
+  tab.click("Play")
+  tab.type("Beats", "2")
+  tab.click("Keep them")
+  expect lit_bars(tab) == ["1"] and Speaker.hush.calls.is_empty()
+}

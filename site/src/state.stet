@@ -7,15 +7,19 @@ import ./evening { Evening, Tempo }
 import ./plan { Bedtime, TokenCount }
 import ./score { expand, without_detours }
 import ./songbook { Song, loses_work, usual_tokens }
-import ./tune { Tune }
+import ./tune { Meter, Tune }
 
 // A song or a link's lullaby, which waits while the parent is asked about it.
 pub data Offer { evening: Evening, question: Text }
+
+// A change of beats that would drop some of this tune's notes, and waits for the parent's answer.
+pub data Trim { tune: Tune, meter: Meter }
 
 // A step for Undo. `openings` is how many songs and links had been opened by then.
 pub type Version { evening: Evening, openings: Int }
 
 pub var offered: Offer? = none
+pub var pending_trim: Trim? = none
 pub var hides_detours = false
 pub var history = undo.History<Version>.new()
 var openings = 0
@@ -51,6 +55,35 @@ pub fn change_tune(make_change: fn(edit Tune)) {
   if changed == @evening.tune { return }
   @history.record(current_version())
   change(it => it.tune = changed)
+}
+
+pub fn choose_meter(meter: Meter) {
+  tune = latest_tune()
+  if tune.notes_dropped_by(meter) == 0 {
+    change_tune(it => it.set_meter(meter))
+  } else {
+    @pending_trim = Trim { tune, meter }
+  }
+}
+
+pub fn accept_trim() {
+  trim = @pending_trim.take() else return
+  if latest_tune() == trim.tune { change_tune(it => it.set_meter(trim.meter)) }
+}
+
+pub fn decline_trim() { @pending_trim = none }
+
+// The question counted one tune's notes, so it can't stand for another's.
+task withdraw_trim {
+  run while @pending_trim is some(trim) and trim.tune != @evening.tune
+
+  decline_trim()
+}
+
+// Another tab may have written notes that this one hasn't heard of yet.
+fn latest_tune() -> Tune {
+  @saved.read_again()
+  @evening.tune
 }
 
 // Undo doesn't outlast the tab, so the parent is asked before their own work is replaced.

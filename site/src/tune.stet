@@ -80,6 +80,19 @@ pub fn Tune.remove_bar(edit self) {
   @bars[last].chord = home
 }
 
+// How many notes a change to this meter would drop.
+pub fn Tune.notes_dropped_by(self, meter: Meter) -> Int {
+  @bars.sum(bar => notes_past(bar, meter.beats))
+}
+
+fn notes_past(bar: Bar, beats: Size) -> Size {
+  claim (result == 0) == every beat in beats..bar.notes.size { bar.notes[beat] is none }
+
+  past = bar.notes[min(beats, bar.notes.size)..]
+  prove every beat in beats..bar.notes.size { bar.notes[beat] == past[beat - beats] }
+  past.count(note => note is not none)
+}
+
 // Each bar keeps as many of its first beats as there's room for.
 pub fn Tune.set_meter(edit self, meter: Meter) {
   claim @meter == meter and @bars.size == old @bars.size
@@ -89,10 +102,51 @@ pub fn Tune.set_meter(edit self, meter: Meter) {
     }
   }
 
+  // Just as many notes go as the parent is told.
+  claim notes_in(@bars) == notes_in(old @bars) - (old self).notes_dropped_by(meter)
+
+  // If there's nothing to ask about, every note is still where it was.
+  claim if (old self).notes_dropped_by(meter) == 0 {
+    every at, bar in old @bars {
+      every beat, note in bar.notes {
+        note is none or (beat < meter.beats and @bars[at].notes[beat] == note)
+      }
+    }
+  }
+
   @bars = @bars.map(bar => resized(bar, meter.beats))
   @meter = meter
+  proof resizing_drops(old @bars, meter.beats)
 }
 
 fn resized(bar: Bar, beats: Size) -> Bar {
   Bar { chord: bar.chord, notes: List.filled_by(beats, beat => bar.notes.get(beat) else none) }
+}
+
+spec fn notes_on(beats: [Pitch?]) -> Int { beats.count(note => note is not none) }
+
+spec fn notes_in(bars: [Bar]) -> Int { bars.sum(bar => notes_on(bar.notes)) }
+
+proof fn resizing_drops(bars: [Bar], beats: Size) {
+  require every bar in bars { resized(bar, beats) returns _ }
+  claim notes_in(bars.map(bar => resized(bar, beats)))
+    == notes_in(bars) - bars.sum(bar => notes_past(bar, beats))
+
+  if bars.size > 0 {
+    resizing_drops(bars[..bars.size - 1], beats)
+    resizing_one_drops(bars[bars.size - 1], beats)
+    prove bars.map(bar => resized(bar, beats))
+      == bars[..bars.size - 1].map(bar => resized(bar, beats))
+        + [resized(bars[bars.size - 1], beats)]
+  }
+}
+
+proof fn resizing_one_drops(bar: Bar, beats: Size) {
+  claim notes_on(resized(bar, beats).notes) == notes_on(bar.notes) - notes_past(bar, beats)
+
+  kept = min(beats, bar.notes.size)
+  after = resized(bar, beats).notes
+  prove after == bar.notes[..kept] + after[kept..]
+  prove notes_on(after[kept..]) == 0
+  prove bar.notes == bar.notes[..kept] + bar.notes[kept..]
 }
