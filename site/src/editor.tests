@@ -128,3 +128,35 @@ test "six quick beats take as long as three" {
   tab.type("Beats", "6 quick")
   expect tab.is_visible("22 bars, 0:39")
 }
+
+fn listed_endings(tab: BrowserTab) -> List<Text> { tab.texts(css(".findings b")) }
+
+fn advice(tab: BrowserTab) -> List<Text> {
+  tab.texts(css("[aria-label='Write the lullaby'] h3 ~ p"))
+}
+
+const cannot_stall = "The last chord can't be put off, because nothing leads home to it."
+
+test "a tune may end G, C, C, and the page says how to make its last chord one to put off" {
+  tab = open_tab("/")
+  expect advice(tab) == []
+  tab.click("Add a bar")
+  expect listed_endings(tab) == ["Bar 4: G7 → C", "Bar 8: G7 → C"]
+  expect advice(tab) == ["{cannot_stall} Give bar 8 the chord G, G7 or F."]
+  expect tab.count(css(".bar")) == 22 and chords_in(tab, ".bar").ends_with(" G7 C C")
+
+  chord = each("F", "G", "G7")
+  tab.type("Chord of bar 8", chord)
+  expect advice(tab) == [] and listed_endings(tab) == ["Bar 4: G7 → C", "Bar 9: {chord} → C"]
+}
+
+test "a tune with no ending at all gets only the advice for that" {
+  tab = open_tab("/")
+  tab.click("Remove the last bar")
+  expect tab.count(css("dialog")) == 0 and listed_endings(tab) == ["Bar 4: G7 → C"]
+  expect advice(tab) == ["{cannot_stall} Give bar 6 the chord G, G7 or F."]
+  tab.type("Chord of bar 3", "Em")
+  expect advice(tab) == [
+    "Nowhere yet, so there's nothing to put off. Give bar 6 the chord G, G7 or F, which lead home to C.",
+  ]
+}

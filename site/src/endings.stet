@@ -40,6 +40,9 @@ pub fn is_ending(tune: Tune, index: Int) -> Bool {
 pub fn find(tune: Tune) -> List<Int> {
   claim every index: Int { result.has(index) == is_ending(tune, index) }
 
+  // The page's advice for a last chord that can't be put off is always needed, and always enough.
+  claim result.has(tune.bars.size - 1) == (tune.bars[tune.bars.size - 2].chord is :g | :g7 | :f)
+
   var found = List<Int>()
   for index in 0..tune.bars.size {
     // Without this the prover needs a long search, which doesn't always succeed.

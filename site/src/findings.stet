@@ -29,5 +29,10 @@ pub view Findings(tune: Tune) {
         </li>
       }
     </ul>
+    if not found.has(tune.last_index()) {
+      <p class="muted">
+        "The last chord can't be put off, because nothing leads home to it. Give bar {tune.bars.size - 1} the chord G, G7 or F."
+      </p>
+    }
   }
 }
