@@ -88,9 +88,7 @@ pub fn Tune.notes_dropped_by(self, meter: Meter) -> Int {
 fn notes_past(bar: Bar, beats: Size) -> Size {
   claim (result == 0) == every beat in beats..bar.notes.size { bar.notes[beat] is none }
 
-  past = bar.notes[min(beats, bar.notes.size)..]
-  prove every beat in beats..bar.notes.size { bar.notes[beat] == past[beat - beats] }
-  past.count(note => note is not none)
+  bar.notes[min(beats, bar.notes.size)..].count(note => note is not none)
 }
 
 // Each bar keeps as many of its first beats as there's room for.
@@ -135,9 +133,6 @@ proof fn resizing_drops(bars: [Bar], beats: Size) {
   if bars.size > 0 {
     resizing_drops(bars[..bars.size - 1], beats)
     resizing_one_drops(bars[bars.size - 1], beats)
-    prove bars.map(bar => resized(bar, beats))
-      == bars[..bars.size - 1].map(bar => resized(bar, beats))
-        + [resized(bars[bars.size - 1], beats)]
   }
 }
 
@@ -147,6 +142,4 @@ proof fn resizing_one_drops(bar: Bar, beats: Size) {
   kept = min(beats, bar.notes.size)
   after = resized(bar, beats).notes
   prove after == bar.notes[..kept] + after[kept..]
-  prove notes_on(after[kept..]) == 0
-  prove bar.notes == bar.notes[..kept] + bar.notes[kept..]
 }
