@@ -46,7 +46,8 @@ It's written in Stet, whose pages are experimental. It has only been tried in Ch
 - **If the device pauses the sound,** as a phone may for a call, the lullaby or Listen stops, as it
   does at Stop. Nothing that was sounding comes back, not even a fade or a single note. If the lullaby
   was playing, the page names the diagram's bar until the next playing or change. Once the last bar is
-  over, nothing is said and the toddler sleeps on, though its chord may still have been ringing.
+  over, nothing is said and the toddler sleeps on, though its chord may still have been ringing. The
+  page can act only once the browser tells it, so a pause that's already over by then stops it late.
 - **A browser that makes no sound from the start** still lets you watch.
 - **A change of Beats asks first if it would drop notes,** and says how many. Keeping them, or closing
   the question, changes nothing. Dropping them is one step for Undo. The question closes if the tune
