@@ -22,6 +22,33 @@ shared as a link or a WAV file. The page works out every sample of the sound its
 
 It's written in Stet, whose pages are experimental. It has only been tried in Chromium.
 
+## When the toddler presses
+
+Turn on **Let the toddler press**, which is off at every load, and hand over the phone. The night
+then starts with no detours, and the buttons Water, Story and Bear buy them while it plays.
+
+- **Waiting.** The rocking is the same as with the switch off. The bars that detours would have filled
+  wait just before the last bar, on the chord of the tune's last bar but one, with no melody. Those
+  that come after both the sounding bar and the last detour are **free**.
+- **A press** buys one detour, and uses up as many free bars. It goes to the first ending not yet begun
+  that has one which fits, is unused and is no longer than the free bars. There it takes the longest
+  that leaves two free bars for each token that's then in hand, or else the shortest. Among surprises
+  it takes the first in the list of endings. A press in a bar's last half second may count as made in
+  the next bar.
+- **The detour** follows any others at its ending. At the last bar it takes the earliest free bars.
+  It's drawn inside the ending's detour before it, and so is any waiting that comes between the two.
+- **If nothing can be bought,** the token stays in hand. The page gives the reason, counting only
+  endings not yet begun, until the next press, playing or change. A button with no token does nothing,
+  so it leaves that sentence too.
+- **At the last bar,** tokens still in hand are handed back as not asked for. They're in hand again if
+  the night is played from an earlier bar.
+- **The night stays** after Stop, an interruption or bedtime, and pressing a bar plays it from there.
+  Play starts afresh. So does any change of the tune, tokens, bedtime or tempo, or turning the switch,
+  which also turns **Remove the detours** off. A press is no edit, so saves, links and Undo know
+  nothing of it.
+- **Remove the detours** removes the waiting too, and the buttons don't work meanwhile. Turning it off
+  brings the same night back, even if Play was pressed to hear the tune alone.
+
 ## Where the brief is silent
 
 - **Time to spare.** Detours grow to fill the time before bed. If they still can't, the lullaby
@@ -42,7 +69,10 @@ It's written in Stet, whose pages are experimental. It has only been tried in Ch
   draws that one inside it. No ending is stalled twice in the same way.
 - **Limits.** A tune is in C, has 2 to 32 bars with one chord in each, and ends on C. There are up to
   four tokens of each kind. Bedtime is at most bar 80, and a tune that outgrows it pushes it later.
-- **Any change stops the music,** so that what's heard is always what's shown.
+- **Any change stops the music,** so that what's heard is always what's shown. A toddler's press
+  doesn't, since it changes only bars that haven't begun.
+- **While the last bar is out of sight,** or partly so, a button at the diagram's right edge names it
+  and scrolls to it. The diagram then stays there for a few seconds before it follows the music again.
 - **If the device pauses the sound,** as a phone may for a call, the lullaby or Listen stops, as it
   does at Stop. Nothing that was sounding comes back, not even a fade or a single note. If the lullaby
   was playing, the page names the diagram's bar until the next playing or change. Once the last bar is
