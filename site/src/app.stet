@@ -49,7 +49,7 @@ view Page() {
     </header>
     <Nursery scene={player.scene}/>
     <Tonight/>
-    <Bargain plan={state.plan}/>
+    <Bargain plan={state.plan} night={state.night}/>
     <Editor tune={state.evening.tune}/>
     <Sharing/>
     <OfferQuestion/>

@@ -49,6 +49,11 @@
   color: #1a1633;
 }
 
+.coin.held {
+  border: 1.5px solid var(--tint);
+  color: var(--tint);
+}
+
 .coin.returned {
   border: 1.5px dashed var(--tint);
   color: var(--tint);

@@ -1,33 +1,38 @@
 // What the parent and the toddler agree on, which is the tokens and the bedtime.
 import icons { Icon }
 import ./detours { Token }
+import ./night { Night }
 import ./plan { Plan, latest_bedtime, most_tokens }
 import ./search
 import ./state
 import ./token_icon { TokenIcon }
 import ./words
 
-pub view Bargain(plan: Plan) {
+// If the toddler presses, the coins and the sum tell of that night, and not of the plan.
+pub view Bargain(plan: Plan, night: Night?) {
   <section class="panel bargain" aria-label="Tokens and bedtime">
     <ul class="purse">
-      for token in Token.all { <TokenRow plan={plan} token={token}/> }
+      for token in Token.all {
+        <TokenRow plan={night?.bought else plan} token={token} is_pressed={night is not none}/>
+      }
     </ul>
     <BedtimeSlider plan={plan}/>
-    <Reckoning plan={plan}/>
+    <Reckoning plan={plan} waiting={night?.waiting_bars() else 0}/>
   </section>
 }
 
-view TokenRow(plan: Plan, token: Token) {
-  (given, spent, handed_back) =
-    (plan.tokens.count(token), plan.spent(token), plan.handed_back(token))
+view TokenRow(plan: Plan, token: Token, is_pressed: Bool) {
+  (given, spent) = (plan.tokens.count(token), plan.spent(token))
+  in_hand = if is_pressed and not state.is_night_over { plan.handed_back(token) } else { 0 }
+  handed_back = plan.handed_back(token) - in_hand
+  tally = if in_hand > 0 { "{in_hand} in hand" } else { "{handed_back} handed back" }
 
   <li class="token-{token.name}">
     <div>
       <b>{words.excuse_for(token)}</b>
       if handed_back > 0 {
-        <small class="refused">
-          "{handed_back} handed back: {words.reason_for(plan.refusal(token))}"
-        </small>
+        reason = if is_pressed { "not asked for" } else { words.reason_for(plan.refusal(token)) }
+        <small class="refused">"{handed_back} handed back: {reason}"</small>
       } else {
         <small>"buys {words.effect_of(token)}"</small>
       }
@@ -41,9 +46,14 @@ view TokenRow(plan: Plan, token: Token) {
       >
         <Icon name={icons.minus}/>
       </button>
-      <span class="coins" role="img" aria-label="{spent} spent, {handed_back} handed back">
+      <span class="coins" role="img" aria-label="{spent} spent, {tally}">
         for place in 0..most_tokens {
-          <span class="coin" class.spent={place < spent} class.returned={spent <= place < given}>
+          <span
+            class="coin"
+            class.spent={place < spent}
+            class.held={spent <= place < spent + in_hand}
+            class.returned={spent <= place < spent + handed_back}
+          >
             if place < given { <TokenIcon token={token}/> }
           </span>
         }
@@ -75,14 +85,15 @@ view BedtimeSlider(plan: Plan) {
 }
 
 // Adds up the bars, and offers a better bedtime if there's too little time or too much.
-view Reckoning(plan: Plan) {
+view Reckoning(plan: Plan, waiting: Int) {
   (sung, spare) = (plan.tune.bars.size, plan.spare_bars())
-  stalling = plan.bedtime - sung - spare
+  stalling = plan.bedtime - sung - spare - waiting
 
   <div class="reckoning">
     <p role="status">
       "{sung} bars of lullaby"
       if stalling > 0 { " + {stalling} of stalling" }
+      if waiting > 0 { " + {waiting} of waiting" }
       if spare > 0 { " + {spare} to spare, for rocking first" }
     </p>
     if plan.is_short_of_time() {

@@ -66,3 +66,13 @@ test "a change brings back detours that were removed" {
   tab.click("Give a bear token")
   expect not tab.is_checked("Remove the detours") and tab.count(css(".detour")) == 6
 }
+
+test "when the toddler presses, the sum tells the waiting from the rocking" {
+  tab = open_tab("/")
+  tab.click("Let the toddler press")
+  expect reckoning(tab) == "8 bars of lullaby + 14 of waiting"
+  expect coins(tab, "held") == [2, 2, 1] and coins(tab, "spent") == [0, 0, 0]
+  expect tab.attribute(css(".token-water .coins"), "aria-label") == "0 spent, 2 in hand"
+  tab.type("Bedtime", "30")
+  expect reckoning(tab) == "8 bars of lullaby + 15 of waiting + 7 to spare, for rocking first"
+}

@@ -24,7 +24,7 @@
 
 .lullaby { background: color-mix(in srgb, var(--tint) 7%, #14142e) }
 
-.rocking {
+.rocking, .waiting {
   --tint: #a5a8c4;
   border-style: dashed;
   background: none;

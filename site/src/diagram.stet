@@ -40,6 +40,8 @@ pub view Diagram(score: [Played], current: Int?, on.pick: Int) {
       for at in rocking..score.size {
         if score[at].part is :lullaby(_) {
           <BarCard score={score} at={at} current={current} on.pick={on.pick(value)}/>
+        } else if score[at - 1].part is :lullaby(_) and score[at].is_waiting() {
+          <WaitingBox score={score} start={at} current={current} on.pick={on.pick(value)}/>
         } else if score[at - 1].part is :lullaby(_) {
           <DetourBox score={score} start={at} current={current} on.pick={on.pick(value)}/>
         }
@@ -71,6 +73,22 @@ view DetourBox(score: [Played], start: Int, current: Int?, on.pick: Int) {
     }
     if score[end].opens_detour() {
       <DetourBox score={score} start={end} current={current} on.pick={on.pick(value)}/>
+    }
+  </div>
+}
+
+// The bars that wait from `start` on, if any do.
+view WaitingBox(score: [Played], start: Int, current: Int?, on.pick: Int) {
+  bars = score[start..].find_where(it => not it.is_waiting()) else 0
+  if bars == 0 { return }
+
+  <div class="box waiting" role="group" aria-label="Waiting" style.flex-grow={bars}>
+    <span class="title">
+      if bars != 2 { <Icon name={icons.hourglass}/> }
+      if bars > 1 { <b>"Waiting"</b> }
+    </span>
+    for at in start..start + bars {
+      <BarCard score={score} at={at} current={current} on.pick={on.pick(value)}/>
     }
   </div>
 }

@@ -75,6 +75,9 @@ pub fn Plan.new(tune: Tune, tokens: Tokens, bedtime: Bedtime, wishes: [Detour]) 
   plan
 }
 
+// The same bargain, with every token still in hand.
+pub fn Plan.unspent(self) -> Plan { Plan { ..self, detours: [] } }
+
 spec fn Plan.has_excuse_to_skip(self, detour: Detour) -> Bool {
   not detour.fits(@tune)
     or @detours.has(detour)

@@ -64,6 +64,7 @@ action perform(score: List<Played>, from: Int, is_rehearsal: Bool = false) {
 
 fn reach(at: Int, is_rehearsal: Bool) {
   @phase = if is_rehearsal { :rehearsing(at) } else { :singing(at) }
+  if not is_rehearsal { state.reach_bar(at) }
 }
 
 pub fn stop() {
@@ -87,7 +88,7 @@ action try_out(strikes: List<Strike>) {
 
 // What's heard must never differ from what's shown.
 task stop_at_any_change {
-  restart on state.evening, state.hides_detours
+  restart on state.evening, state.hides_detours, state.lets_toddler_press
 
   stop()
 }

@@ -1,5 +1,5 @@
 import test_tabs { BrowserTab, css, open_tab, role, wait }
-import ./helpers { FakeSpeaker, hole }
+import ./helpers { FakeSpeaker, chords_in, hole }
 
 with test_tabs, Speaker = FakeSpeaker {}
 
@@ -224,4 +224,45 @@ test "a change of beats that's turned down doesn't stop it" {
   tab.type("Beats", "2")
   tab.click("Keep them")
   expect lit_bars(tab) == ["1"] and Speaker.hush.calls.is_empty()
+}
+
+test "a night with no presses waits at full volume, and hands every token back at bedtime" {
+  set_time_limit(120s)
+  tab = open_tab("/")
+  planned = chords_in(tab, ".bar")
+  tab.click("Let the toddler press")
+  expect chords_in(tab, ".bar") == "C F G7 C Am Dm G7 {"G7 ".repeat(14)}C"
+  expect tab.texts(css(".waiting .title")) == ["Waiting"] and tab.count(css(".waiting circle")) == 0
+  tab.click("Play")
+  wait(100ms)
+  for bar in 1..=21 {
+    name = if bar <= 7 { "The lullaby, as it was written" } else { "Waiting" }
+    expect caption(tab) == "{name}. Bar {bar} of 22, at 100% volume"
+    expect tab.count(css(".refused")) == 0
+    wait(bar_time)
+  }
+
+  expect caption(tab) == "The home chord, at last. Bar 22 of 22, at 100% volume"
+  for _ in 0..2 {
+    expect tab.count(css(".snore")) == 3 and tab.count(css(".coin.returned")) == 5
+    expect tab.texts(css(".refused")) == [2, 2, 1].map(n => "{n} handed back: not asked for")
+    wait(1m)
+  }
+
+  tab.click("Let the toddler press")
+  expect chords_in(tab, ".bar") == planned and tab.count(css(".refused")) == 0
+}
+
+test "turning the switch either way stops the music, and it's off at every load" {
+  set_time_limit(120s)
+  tab = open_tab("/")
+  for turns in 1..=3 {
+    tab.click("Play")
+    tab.click("Let the toddler press")
+    expect Speaker.hush.calls.size == turns and lit_bars(tab) == []
+  }
+
+  expect tab.is_checked("Let the toddler press")
+  tab.reload()
+  expect not tab.is_checked("Let the toddler press") and tab.count(css(".waiting")) == 0
 }

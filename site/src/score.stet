@@ -11,13 +11,16 @@ import ./tune { Tune }
 pub const most_delays = 3 * most_tokens
 
 // What a bar belongs to. If the detours don't use up the time, the cradle is rocked for the spare
-// bars, and the lullaby starts that much later.
-pub type Part = rocking | lullaby(index: Int) | detour(Detour, step: Int)
+// bars, and the lullaby starts that much later. When the toddler presses, the bars that no detour
+// has taken yet wait before the tune's last bar, whose index is `until`.
+pub type Part = rocking | lullaby(index: Int) | detour(Detour, step: Int) | waiting(until: Int)
 
 // `delays` is the number of detours that have begun by this bar.
 pub data Played { bar: Bar, part: Part, delays: Int }
 
 pub fn Played.opens_detour(self) -> Bool { @part is :detour(_, 0) }
+
+pub fn Played.is_waiting(self) -> Bool { @part is :waiting(_) }
 
 pub fn expand(plan: Plan) -> List<Played> {
   claim never panics

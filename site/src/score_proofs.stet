@@ -28,6 +28,9 @@ pub spec fn is_what_it_says(played: Played, tune: Tune) -> Bool {
     :lullaby(index) => 0 <= index < tune.bars.size and played.bar == tune.bars[index]
     :detour(detour, step) =>
       detour.fits(tune) and 0 <= step < detour.length() and played.bar == detour.bars(tune)[step]
+    :waiting(until) => until == tune.bars.size - 1
+      and played.bar.chord == tune.bars[until - 1].chord
+      and every note in played.bar.notes { note is none }
   }
 }
 
@@ -41,7 +44,7 @@ pub spec fn runs_in_order(score: [Played]) -> Bool {
 spec fn may_come_after(before: Part, next: Part) -> Bool {
   match next {
     :rocking => before == :rocking
-    :lullaby(index) => leads_to(before, index)
+    :lullaby(index) | :waiting(index) => leads_to(before, index)
     :detour(detour, 0) => leads_to(before, detour.ending)
     :detour(detour, step) =>
       before is :detour(same, earlier) and same == detour and earlier + 1 == step
@@ -54,6 +57,7 @@ spec fn leads_to(part: Part, index: Int) -> Bool {
     :rocking => index == 0
     :lullaby(sung) => index == sung + 1
     :detour(detour, step) => index == detour.ending and step == detour.length() - 1
+    :waiting(until) => index == until
   }
 }
 

@@ -4,6 +4,7 @@ import storage
 import extra/undo
 import ./detours { Token }
 import ./evening { Evening, Tempo }
+import ./night { Night }
 import ./plan { Bedtime, TokenCount }
 import ./score { expand, without_detours }
 import ./songbook { Song, loses_work, usual_tokens }
@@ -21,6 +22,11 @@ pub type Version { evening: Evening, openings: Int }
 pub var offered: Offer? = none
 pub var pending_trim: Trim? = none
 pub var hides_detours = false
+pub var lets_toddler_press = false
+
+// This is true once the night has reached its last bar, where unspent tokens are handed back.
+pub var is_night_over = false
+
 pub var history = undo.History<Version>.new()
 var openings = 0
 
@@ -32,7 +38,11 @@ pub live is_save_unreadable = @saved.is_unreadable
 
 pub live evening = Evening.from_code(@saved.value) else Song.own.evening(usual_tokens)
 pub live plan = @evening.plan()
-live expanded = expand(@plan)
+
+// This is none unless the toddler may press.
+pub live night = if @lets_toddler_press { some(Night(@plan)) } else { none }
+
+live expanded = @night?.score else expand(@plan)
 
 // The bars that are drawn and played.
 pub live score = if @hides_detours { without_detours(@expanded) } else { @expanded }
@@ -139,3 +149,18 @@ fn change(make_change: fn(edit Evening)) {
 }
 
 pub fn hide_detours(is_hidden: Bool) { @hides_detours = is_hidden }
+
+pub fn let_toddler_press(is_on: Bool) {
+  @lets_toddler_press = is_on
+  @hides_detours = false
+}
+
+pub fn reach_bar(at: Int) {
+  if not @hides_detours { @is_night_over = at == @score.size - 1 }
+}
+
+task start_afresh_at_any_change {
+  restart on @evening, @lets_toddler_press
+
+  @is_night_over = false
+}

@@ -31,6 +31,15 @@ pub view Tonight() {
         />
         "Remove the detours"
       </label>
+      <label>
+        <input
+          type="checkbox"
+          role="switch"
+          checked={state.lets_toddler_press}
+          on.change={state.let_toddler_press(checked)}
+        />
+        "Let the toddler press"
+      </label>
     </div>
     if player.is_silent {
       <p class="alert warning" role="alert">

@@ -33,6 +33,7 @@ fn boxes_around(score: [Played]) -> List<Text> {
     match played.part {
       :rocking => open = ".rocking"
       :lullaby(_) => open = ".lullaby"
+      :waiting(_) => open = ".lullaby > .waiting"
       :detour(detour, step) => if step == 0 { open += " > .token-{detour.token().name}" }
     }
 

@@ -32,6 +32,7 @@ pub table reason_for(refusal: Refusal) -> Str {
 pub fn describe(played: Played, is_last: Bool) -> Text {
   match played.part {
     :rocking => "Rocking, with time to spare"
+    :waiting(_) => "Waiting"
     :lullaby(_) if is_last => "The home chord, at last"
     :lullaby(_) => "The lullaby, as it was written"
     :detour(detour, _) => match detour.way {
