@@ -85,7 +85,7 @@ spec fn Plan.has_excuse_to_skip(self, detour: Detour) -> Bool {
     or @tune.bars.size + @detours.sum(it => it.length()) + detour.length() > @bedtime
 }
 
-fn Plan.take_if_allowed(edit self, detour: Detour) {
+pub fn Plan.take_if_allowed(edit self, detour: Detour) {
   claim @tune == old @tune and @tokens == old @tokens and @bedtime == old @bedtime
   claim not @allows(detour)
   claim every other: Detour {
@@ -120,22 +120,29 @@ pub fn Plan.handed_back(self, token: Token) -> Int {
 
 pub type Refusal = no_ending | no_chord_fits | every_way_used | no_time
 
-spec fn is_for_sale(detour: Detour, tune: Tune, token: Token) -> Bool {
-  detour.token() == token and ways.has(detour.way) and detour.fits(tune)
+pub spec fn is_for_sale(detour: Detour, tune: Tune, token: Token, from: Int) -> Bool {
+  detour.token() == token and detour.ending >= from and ways.has(detour.way) and detour.fits(tune)
 }
 
-// Why another token of this kind wouldn't be spent.
-pub fn Plan.refusal(self, token: Token) -> Refusal {
-  claim (result == :no_ending) == (every index: Int { not endings.is_ending(@tune, index) })
+// The detours that this kind of token could buy, at the tune's bar of index `from` or later.
+pub fn for_sale(tune: Tune, token: Token, from: Int) -> List<Detour> {
+  claim every detour: Detour { result.has(detour) == is_for_sale(detour, tune, token, from) }
+
+  detours.offers(tune).filter(offer => offer.token() == token and offer.ending >= from)
+}
+
+// Why another token of this kind wouldn't be spent. Endings before the index `from` don't count.
+pub fn Plan.refusal(self, token: Token, from: Int = 0) -> Refusal {
+  claim (result == :no_ending)
+    == (every index: Int { index < from or not endings.is_ending(@tune, index) })
   claim (result is :no_ending | :no_chord_fits)
-    == (every detour: Detour { not is_for_sale(detour, @tune, token) })
+    == (every detour: Detour { not is_for_sale(detour, @tune, token, from) })
   claim (result == :no_time) == (any detour: Detour {
-    is_for_sale(detour, @tune, token) and not @detours.has(detour)
+    is_for_sale(detour, @tune, token, from) and not @detours.has(detour)
   })
 
-  if endings.find(@tune).is_empty() { return :no_ending }
-  fitting = detours.offers(@tune).filter(offer => offer.token() == token)
-  prove every detour: Detour { fitting.has(detour) == is_for_sale(detour, @tune, token) }
+  if endings.find(@tune).all(index => index < from) { return :no_ending }
+  fitting = for_sale(@tune, token, from)
   if fitting.is_empty() { return :no_chord_fits }
   if fitting.all(offer => @detours.has(offer)) { :every_way_used } else { :no_time }
 }
