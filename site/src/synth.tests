@@ -2,6 +2,7 @@ import ./arrangement { arrange }
 import ./evening { Evening, fastest_tempo }
 import ./helpers { evening_of, strength_of, tune_of }
 import ./music { Pitch }
+import ./night { Night }
 import ./plan { Tokens }
 import ./score { Played, expand, most_delays }
 
@@ -99,7 +100,39 @@ test "one note hammered as fast as it can be doesn't clip" {
   }
 }
 
+const piling_up = "Em:egbdbF,G:ECBBaF,G:eGaegc,F:aAADEe,C:ACAEGG"
+
 test "quick notes that pile up are turned down, and don't clip" {
-  evening = evening_of("Em:egbdbF,G:ECBBaF,G:eGaegc,F:aAADEe,C:ACAEGG~0~0~0~5~127")
+  evening = evening_of("{piling_up}~0~0~0~5~127")
   expect 0.98 < peak(sound_of(evening)) < 1.0
+}
+
+test "a sound that needn't be turned down is the same when it's made in pieces of any size" {
+  set_time_limit(120s)
+  evening = evening_of("F:Ac,G:BG,C:e-~1~0~0~5~120")
+  strikes = arrange(expand(evening.plan()), evening.beat_ms())
+  size = each(1000, sample_rate, 5 * sample_rate)
+  var stream = Stream(), waves = Waves(), pieces = List<F32>()
+  while stream.made < length_of(strikes) {
+    pieces.append(stream.next(strikes, min(size, length_of(strikes) - stream.made), edit waves))
+  }
+
+  expect pieces == render(strikes)
+}
+
+// The notes pile up late in the tune, unless a detour before then has made them softer.
+test "a press changes no sample of the bars that have begun, and nothing clips" {
+  set_time_limit(120s)
+  evening = evening_of("G:D-----,C:C-----,{piling_up}~1~1~0~11~127")
+  at = each(0, 6)
+  var night = Night(evening.plan())
+  before = arrange(night.score, evening.beat_ms())
+  expect night.press(:story, at) is none
+  after = arrange(night.score, evening.beat_ms())
+
+  var stream = Stream(), waves = Waves()
+  begun = stream.next(before, (at + 1) * 6 * evening.beat_ms() * samples_per_ms, edit waves)
+  heard = begun + stream.next(after, length_of(after) - stream.made, edit waves)
+  expect heard == render_streamed(after)
+  expect peak(heard) < 1.0 and (peak(heard) > 0.98) == (at == 6)
 }
