@@ -23,7 +23,7 @@ pub view Bargain(plan: Plan, night: Night?) {
 
 view TokenRow(plan: Plan, token: Token, is_pressed: Bool) {
   (given, spent) = (plan.tokens.count(token), plan.spent(token))
-  in_hand = if is_pressed and not state.is_night_over { plan.handed_back(token) } else { 0 }
+  in_hand = state.in_hand(token)
   handed_back = plan.handed_back(token) - in_hand
   tally = if in_hand > 0 { "{in_hand} in hand" } else { "{handed_back} handed back" }
 

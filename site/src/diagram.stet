@@ -40,21 +40,35 @@ pub view Diagram(score: [Played], current: Int?, on.pick: Int) {
       for at in rocking..score.size {
         if score[at].part is :lullaby(_) {
           <BarCard score={score} at={at} current={current} on.pick={on.pick(value)}/>
-        } else if score[at - 1].part is :lullaby(_) and score[at].is_waiting() {
-          <WaitingBox score={score} start={at} current={current} on.pick={on.pick(value)}/>
         } else if score[at - 1].part is :lullaby(_) {
-          <DetourBox score={score} start={at} current={current} on.pick={on.pick(value)}/>
+          <NextDetour score={score} from={at} current={current} on.pick={on.pick(value)}/>
+          <WaitingBox score={score} start={end_of_detours(score, at)} current={current} on.pick={on.pick(value)}/>
         }
       }
     </div>
   </div>
 }
 
+// Where the last detour ends, of those from this bar until the lullaby goes on. If there are none,
+// it's this bar.
+fn end_of_detours(score: [Played], from: Int) -> Int {
+  stalling = score[from..].find_where(it => it.part is :lullaby(_)) else 0
+  from + (score[from..from + stalling].find_last_where(it => not it.is_waiting()) else -1) + 1
+}
+
+// The next detour before the lullaby goes on, if there is one, with any waiting that comes first.
+view NextDetour(score: [Played], from: Int, current: Int?, on.pick: Int) {
+  waiting = score[from..end_of_detours(score, from)].find_where(it => it.opens_detour()) else return
+
+  <WaitingBox score={score} start={from} current={current} on.pick={on.pick(value)}/>
+  <DetourBox score={score} start={from + waiting} current={current} on.pick={on.pick(value)}/>
+}
+
 // The detour that opens at `start`, with those that stall it.
 view DetourBox(score: [Played], start: Int, current: Int?, on.pick: Int) {
   :detour(detour, _) = score[start].part else return
   end = start + detour.length()
-  bars_inside = score[start..].find_where(it => it.part is :lullaby(_)) else 0
+  bars_inside = end_of_detours(score, start) - start
   name = words.name_of(detour.token())
 
   <div
@@ -71,9 +85,7 @@ view DetourBox(score: [Played], start: Int, current: Int?, on.pick: Int) {
     for at in start..end {
       <BarCard score={score} at={at} current={current} on.pick={on.pick(value)}/>
     }
-    if score[end].opens_detour() {
-      <DetourBox score={score} start={end} current={current} on.pick={on.pick(value)}/>
-    }
+    <NextDetour score={score} from={end} current={current} on.pick={on.pick(value)}/>
   </div>
 }
 

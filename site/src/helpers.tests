@@ -68,10 +68,12 @@ pub fn strength_of(key: Int, samples: [F32], at_ms: Int) -> F64 {
 pub shared data FakeSpeaker { is_paused: Bool = false }
 
 pub FakeSpeaker is Speaker {
-  fn play(edit self, _strikes: [Strike]) -> Speaker.play {
+  fn play(edit self, _strikes: [Strike], _bar_ms: Int?) -> Speaker.play {
     @is_paused = false
     :playing
   }
+
+  fn revise(self, _strikes: [Strike], _from_bar: Int) -> Speaker.revise { :revised }
 
   fn hush(self) {}
 

@@ -1,6 +1,8 @@
 // Plays the score, and keeps track of the bar that's being heard.
 import ./arrangement { Strike, arrange, chime, strum }
+import ./detours { Token }
 import ./music { Chord, Pitch }
+import ./plan { Refusal }
 import ./scene { Scene, scene_at }
 import ./score { Played, without_detours }
 import ./speaker { Speaker }
@@ -18,6 +20,12 @@ pub var is_silent = false
 
 // This is true while the bars go by with a sound that has begun.
 var follows_sound = false
+
+// The bar that the latest playing began with.
+var first_bar = 0
+
+// Why the toddler's latest press bought nothing.
+pub var refusal: Refusal? = none
 
 // The score may get shorter a moment before the playing stops.
 pub live current_bar = if @phase is :singing(at) and at < state.score.size {
@@ -38,6 +46,12 @@ pub live scene = match @current_bar {
 
 pub fn play(from: Int) { perform(state.score, from) }
 
+// Hearing the tune without its detours doesn't cost the toddler's night, which can be brought back.
+pub fn play_afresh() {
+  if state.shows_night { state.start_afresh() }
+  play(0)
+}
+
 // Plays just the tune that the parent is writing.
 pub fn rehearse() { perform(without_detours(state.score), 0, is_rehearsal: true) }
 
@@ -47,8 +61,11 @@ action perform(score: List<Played>, from: Int, is_rehearsal: Bool = false) {
   beat_ms = state.evening.beat_ms()
   bar_time = Duration.from_ms(beat_ms * state.evening.tune.meter.beats)
   reach(from, is_rehearsal)
+  @first_bar = from
+  @refusal = none
   @may_be_sounding = true
-  @is_silent = await Speaker.play(arrange(score[from..], beat_ms)) is not :playing
+  bar_ms = if state.shows_night and not is_rehearsal { some(bar_time.ms()) } else { none }
+  @is_silent = await Speaker.play(arrange(score[from..], beat_ms), bar_ms) is not :playing
   @follows_sound = not @is_silent
 
   // Each wait is measured from the start, so that late timers don't add up.
@@ -67,6 +84,26 @@ fn reach(at: Int, is_rehearsal: Bool) {
   if not is_rehearsal { state.reach_bar(at) }
 }
 
+pub fn can_spend(token: Token) -> Bool {
+  state.shows_night and @current_bar is not none and state.in_hand(token) > 0
+}
+
+// The night changes only if the speaker can still change too. Otherwise the press counts as made in
+// the next bar.
+pub fn spend(token: Token) {
+  if not can_spend(token) { return }
+  for at in (@current_bar else return)..state.score.size {
+    var night = state.night else return
+    @refusal = night.press(token, at)
+    if @refusal is not none { return }
+    strikes = arrange(night.score[@first_bar..], state.evening.beat_ms())
+    if Speaker.revise(strikes, at + 1 - @first_bar) is :revised {
+      state.keep_night(night)
+      return
+    }
+  }
+}
+
 pub fn stop() {
   if @may_be_sounding { Speaker.hush() }
   @may_be_sounding = false
@@ -83,7 +120,7 @@ action try_out(strikes: List<Strike>) {
   restart if running
 
   stop()
-  _ = await Speaker.play(strikes)
+  _ = await Speaker.play(strikes, none)
 }
 
 // What's heard must never differ from what's shown.
@@ -91,6 +128,7 @@ task stop_at_any_change {
   restart on state.evening, state.hides_detours, state.lets_toddler_press
 
   stop()
+  @refusal = none
 }
 
 task stop_when_interrupted {

@@ -40,7 +40,8 @@ fn copy_link() {
 }
 
 fn download() {
-  samples = synth.render(arrange(state.score, state.evening.beat_ms()))
+  strikes = arrange(state.score, state.evening.beat_ms())
+  samples = if state.shows_night { synth.render_streamed(strikes) } else { synth.render(strikes) }
   file = Uint8Array(wav.encode(samples, synth.sample_rate))
   Files.download(File([file], "lullaby.wav", type: "audio/wav"))
 }

@@ -1,11 +1,17 @@
 // Plays notes through the browser. It's a port, so that a test can hear what's played.
 import browser
 import ./arrangement { Strike }
+import ./bar_queue
 import ./synth { sample_rate }
 
 pub port Speaker {
-  // Replaces whatever is sounding, and returns as the notes begin.
-  play(strikes: [Strike]) within 10s -> playing | unavailable
+  // Replaces whatever is sounding, and returns as the notes begin. They can be revised only if
+  // the length of their bars is given.
+  play(strikes: [Strike], bar_ms: Int?) within 10s -> playing | unavailable
+
+  // Goes on with these notes in place of the latest, from the start of one of their bars. The two
+  // have to be the same until then.
+  revise(strikes: [Strike], from_bar: Int) -> revised | too_late
   hush()
 
   // Returns once the device has paused the latest notes, as a phone may for a call. All that was
@@ -15,7 +21,9 @@ pub port Speaker {
 
 // A browser allows sound only after a click or a key press, so this is made for the first note.
 var context: AudioContext? = none
-var sounding: (AudioBufferSourceNode, GainNode)? = none
+
+// The source is none if the sound comes from bar_queue.
+var sounding: (AudioBufferSourceNode?, GainNode)? = none
 
 // Every sound reaches the loudspeaker through this, even one that's fading out. An interruption
 // unplugs it, and the next sound gets a new one.
@@ -24,15 +32,29 @@ var outlet: GainNode? = none
 pub data BrowserSpeaker {}
 
 pub BrowserSpeaker is Speaker {
-  fn play(self, strikes: [Strike]) -> Speaker.play {
+  fn play(self, strikes: [Strike], bar_ms: Int?) -> Speaker.play {
     audio = audio_context() else return :unavailable
+    if bar_ms is not none {
+      // From now on, a revision is meant for these notes and not for those that are sounding.
+      fade_out()
+      bar_queue.prepare(strikes)
+    }
+
     await audio.resume() catch _ { return :unavailable }
 
     // Notes that were started now would be heard whenever the device chose to resume.
     if audio.state != :running { return :unavailable }
     fade_out()
-    start(audio, synth.render(strikes))
+    match bar_ms {
+      some(length) => await start_in_bars(audio, length)
+      none => start(audio, synth.render(strikes))
+    }
+
     :playing
+  }
+
+  fn revise(self, strikes: [Strike], from_bar: Int) -> Speaker.revise {
+    if bar_queue.revise(strikes, from_bar) { :revised } else { :too_late }
   }
 
   fn hush(self) { fade_out() }
@@ -82,7 +104,15 @@ fn start(audio: AudioContext, samples: [F32]) {
   source.connect(volume)
   volume.connect(outlet_of(audio))
   source.start()
-  @sounding = (source, volume)
+  @sounding = (some(source), volume)
+}
+
+fn start_in_bars(audio: AudioContext, bar_ms: Int) {
+  volume = GainNode(audio)
+  volume.connect(outlet_of(audio))
+  bar_queue.begin(audio, volume, bar_ms)
+  @sounding = (none, volume)
+  await sleep(bar_queue.notice)
 }
 
 fn outlet_of(audio: AudioContext) -> GainNode {
@@ -98,5 +128,8 @@ fn fade_out() {
   now = (@context else return).current_time
   (source, volume) = @sounding.take() else return
   volume.gain.set_target_at_time(0.0, now, 0.04)
-  source.stop(now + 0.3)
+  match source {
+    some(whole) => whole.stop(now + 0.3)
+    none => bar_queue.end(now + 0.3)
+  }
 }

@@ -25,10 +25,13 @@ pub var hides_detours = false
 pub var lets_toddler_press = false
 
 // This is true once the night has reached its last bar, where unspent tokens are handed back.
-pub var is_night_over = false
+var is_night_over = false
 
 pub var history = undo.History<Version>.new()
 var openings = 0
+
+// The night as the toddler's latest press left it. It's no edit, so it's never saved.
+var pressed: Night? = none
 
 // Undo would erase what another tab has written, so it starts afresh when one does.
 live saved =
@@ -40,12 +43,15 @@ pub live evening = Evening.from_code(@saved.value) else Song.own.evening(usual_t
 pub live plan = @evening.plan()
 
 // This is none unless the toddler may press.
-pub live night = if @lets_toddler_press { some(Night(@plan)) } else { none }
+pub live night = if @lets_toddler_press { some(@pressed else Night(@plan)) } else { none }
 
 live expanded = @night?.score else expand(@plan)
 
 // The bars that are drawn and played.
 pub live score = if @hides_detours { without_detours(@expanded) } else { @expanded }
+
+// Whether the score is one that the toddler's presses can change.
+pub live shows_night = @lets_toddler_press and not @hides_detours
 
 // The slot keeps a copy of any text that this refuses, before it saves over it.
 fn read_saved(text: Str) -> Text? {
@@ -156,11 +162,22 @@ pub fn let_toddler_press(is_on: Bool) {
 }
 
 pub fn reach_bar(at: Int) {
-  if not @hides_detours { @is_night_over = at == @score.size - 1 }
+  if @shows_night { @is_night_over = at == @score.size - 1 }
+}
+
+pub fn in_hand(token: Token) -> Int {
+  if @night is some(night) and not @is_night_over { night.in_hand(token) } else { 0 }
+}
+
+pub fn keep_night(take night: Night) { @pressed = night }
+
+pub fn start_afresh() {
+  @pressed = none
+  @is_night_over = false
 }
 
 task start_afresh_at_any_change {
   restart on @evening, @lets_toddler_press
 
-  @is_night_over = false
+  start_afresh()
 }

@@ -1,5 +1,6 @@
 // The expanded lullaby, with the controls that play it.
 import icons { Icon }
+import ./buttons { ToddlerButtons }
 import ./diagram { Diagram }
 import ./evening { fastest_tempo, slowest_tempo }
 import ./player
@@ -41,6 +42,7 @@ pub view Tonight() {
         "Let the toddler press"
       </label>
     </div>
+    if state.lets_toddler_press { <ToddlerButtons/> }
     if player.is_silent {
       <p class="alert warning" role="alert">
         "This browser wouldn't make a sound, so you can only watch."
@@ -58,7 +60,7 @@ pub view Tonight() {
 view PlayButton() {
   is_singing = player.current_bar is not none
 
-  <button class="play" on.click={if is_singing { player.stop() } else { player.play(0) }}>
+  <button class="play" on.click={if is_singing { player.stop() } else { player.play_afresh() }}>
     if is_singing { <Icon name={icons.square}/>"Stop" } else { <Icon name={icons.play}/>"Play" }
   </button>
 }

@@ -1,0 +1,170 @@
+import test_tabs { BrowserTab, css, open_tab, wait }
+import ./helpers { FakeSpeaker, chords_in }
+import ./speaker { Speaker }
+
+with test_tabs, Speaker = FakeSpeaker {}
+
+// The first tune has three beats to a bar, at 100 a minute.
+const bar_time = 1800ms
+
+const fresh = "C F G7 C Am Dm G7 (14 G7) C"
+
+fn handed_over(link: Str = "/") -> BrowserTab {
+  tab = open_tab(link)
+  tab.click("Let the toddler press")
+  tab
+}
+
+// Waits until early in a bar, counting from 1.
+fn reach(tab: BrowserTab, bar: Int) {
+  lit = tab.texts(css(".bar[aria-current] small"))[0].to_int() else panic("a bar has a number")
+  wait(bar_time * (bar - lit) + 10ms)
+  expect tab.texts(css(".bar[aria-current] small")) == ["{bar}"]
+}
+
+// A button that doesn't work just now can still be pressed.
+fn press(tab: BrowserTab, names: Str) {
+  for name in names.words() { tab.press_in(css("button[aria-label={name}]"), "enter") }
+}
+
+// The diagram's chords. Bars that wait or rock are counted, in parentheses.
+fn night(tab: BrowserTab) -> Text {
+  idle = tab.texts(css(".waiting .bar > small, .rocking .bar > small"))
+  var shown = List<Text>(), run = 0
+  for at, chord in tab.texts(css(".bar > b")) {
+    if not idle.has("{at + 1}") {
+      shown.push(chord)
+      continue
+    }
+
+    run += 1
+    if not idle.has("{at + 2}") { shown.push("({replace(edit run, 0)} {chord})") }
+  }
+
+  shown.join(" ")
+}
+
+fn hand(tab: BrowserTab) -> List<Int> {
+  ["water", "story", "bear"].map(token => tab.count(css(".ask.token-{token} .coin")))
+}
+
+fn text(tab: BrowserTab, selector: Str) -> Text { tab.texts(css(selector)).join(". ") }
+
+test "the buttons show the tokens in hand, and do nothing before Play" {
+  expect open_tab("/").count(css(".ask")) == 0
+  tab = handed_over()
+  press(tab, "Water Story Bear")
+  expect night(tab) == fresh and hand(tab) == [2, 2, 1] and text(tab, ".handed-back") == ""
+  expect tab.count(css(".ask[aria-disabled=true]")) == 3
+}
+
+test "a bear that's asked for in bar 2 stalls the first ending" {
+  set_time_limit(120s)
+  tab = handed_over()
+  tab.click("Play")
+  reach(tab, 2)
+  tab.click("Bear")
+  expect night(tab) == "C F G7 F F G7 G7 C Am Dm G7 (10 G7) C" and hand(tab) == [2, 2, 0]
+  expect text(tab, ".reckoning p") == "8 bars of lullaby + 4 of stalling + 10 of waiting"
+  expect tab.count(css(".token-bear .coin.spent")) == 1 and tab.count(css(".coin.held")) == 4
+  reach(tab, 4)
+  expect text(tab, ".caption > *") == "Bear: 2 bars stretched into 4. Bar 4 of 22, at 82% volume"
+  expect text(tab, ".speech") == "Wheeere's Beeear?"
+  expect Speaker.play.calls.size == 1 and Speaker.hush.calls.is_empty()
+}
+
+test "every token that's pressed in bar 1 is spent, and a press with none does nothing" {
+  set_time_limit(120s)
+  tab = handed_over()
+  tab.click("Play")
+  press(tab, "Water Water Story Story Bear Bear")
+  expect night(tab) == "C F G7 Am G7 F G7 G7 F F G7 G7 C Am Dm G7 A♭ G7 (3 G7) C"
+  expect chords_in(tab, ".lullaby > .token-water > .bar") == "Am G7 A♭ G7"
+  expect chords_in(tab, ".token-water > .token-story > .bar") == "F G7"
+  expect chords_in(tab, ".token-story > .token-story > .bar") == "G7"
+  expect chords_in(tab, ".token-story > .token-story > .token-bear > .bar") == "F F G7 G7"
+  expect hand(tab) == [0, 0, 0] and text(tab, ".handed-back") == ""
+  reach(tab, 22)
+  expect text(tab, ".caption small") == "Bar 22 of 22, at 38% volume"
+  expect tab.count(css(".refused")) == 0
+}
+
+test "late presses take the earliest free bars, until there's no time" {
+  set_time_limit(120s)
+  tab = handed_over()
+  tab.click("Play")
+  reach(tab, 4)
+  press(tab, "Water")
+  expect night(tab) == "C F G7 C Am Dm G7 A♭ G7 (12 G7) C"
+  reach(tab, 12)
+  press(tab, "Story")
+  expect night(tab) == "C F G7 C Am Dm G7 A♭ G7 (3 G7) Am Dm G7 (6 G7) C"
+  expect text(tab, ".token-water > .waiting small") == "10. 11. 12"
+  reach(tab, 20)
+  press(tab, "Bear")
+  expect text(tab, ".handed-back") == "Handed back: no time for it" and hand(tab) == [1, 1, 1]
+  press(tab, "Story")
+  expect text(tab, ".handed-back") == ""
+  expect night(tab) == "C F G7 C Am Dm G7 A♭ G7 (3 G7) Am Dm G7 (5 G7) G7 C"
+  reach(tab, 21)
+  expect text(tab, ".caption > *")
+    == "Story: back 1 bar for another approach. Bar 21 of 22, at 56% volume"
+  reach(tab, 22)
+  expect tab.texts(css(".token-water .refused, .token-bear .refused"))
+    == ["1 handed back: not asked for", "1 handed back: not asked for"]
+  press(tab, "Water")
+  expect tab.count(css(".refused")) == 2 and hand(tab) == [0, 0, 0]
+  expect text(tab, ".handed-back") == ""
+}
+
+test "the night outlasts an interruption, Stop and removing the detours, until Play" {
+  set_time_limit(120s)
+  tab = handed_over()
+  tab.click("Play")
+  reach(tab, 2)
+  press(tab, "Bear")
+  reach(tab, 5)
+  Speaker.is_paused = true
+  wait(10ms)
+  expect text(tab, ".alert") == "The sound was interrupted at bar 5. Press that bar to go on."
+  expect chords_in(tab, ".token-bear > .bar") == "F F G7 G7"
+  tab.click("Play from bar 5, F")
+  press(tab, "Water")
+  expect text(tab, ".token-bear > .token-water .bar > small") == "8. 9"
+  reach(tab, 8)
+  expect text(tab, ".caption small") == "Bar 8 of 22, at 68% volume"
+  tab.click("Stop")
+  tab.click("Remove the detours")
+  expect night(tab) == "C F G7 C Am Dm G7 C"
+  tab.click("Remove the detours")
+  expect night(tab) == "C F G7 F F G7 G7 Am G7 C Am Dm G7 (8 G7) C" and hand(tab) == [1, 2, 0]
+  expect tab.is_disabled("Undo")
+  tab.click("Play")
+  expect night(tab) == fresh and hand(tab) == [2, 2, 1]
+}
+
+test "a press during the rocking counts, and a change starts the night afresh" {
+  set_time_limit(120s)
+  tab = handed_over()
+  tab.type("Bedtime", "30")
+  expect night(tab) == "(7 C) C F G7 C Am Dm G7 (15 G7) C"
+  tab.click("Play")
+  reach(tab, 2)
+  press(tab, "Story")
+  expect night(tab) == "(7 C) C F G7 F G7 C Am Dm G7 (13 G7) C"
+  tab.click("Give a bear token")
+  expect Speaker.hush.calls.size == 1 and tab.is_visible("Play")
+  expect tab.count(css(".detour")) == 0 and hand(tab) == [2, 2, 2]
+}
+
+test "a tune whose last bar is no ending waits on C, with nothing left to stall" {
+  set_time_limit(120s)
+  tab = handed_over()
+  tab.click("Add a bar")
+  tab.click("Play")
+  press(tab, "Water Water")
+  expect night(tab) == "C F G7 Am G7 C Am Dm G7 A♭ G7 C (9 C) C"
+  reach(tab, 13)
+  press(tab, "Story")
+  expect text(tab, ".handed-back") == "Handed back: no ending to stall"
+}
