@@ -1,15 +1,12 @@
 #!/usr/bin/env node
 // Pauses the first lullaby's audio in Chromium, as a phone may for a call, and then goes on with it.
 import assert from "node:assert/strict"
-import { until } from "./support/chromium.mjs"
 import { atRest, holds, interruptedAt, openRecordedPage, rate } from "./support/recording.mjs"
 
 const samplesInBar = 1.8 * rate
 
 const page = await openRecordedPage("/")
-const { download, expectShown, listen, now, pressAndHear, resumesInSilence, shown } = page
-
-const reach = bar => until(`bar ${bar}`, async () => (await shown()).lit[0] == bar)
+const { download, expectShown, listen, now, pressAndHear, reach, resumesInSilence, shown } = page
 
 try {
   const lullaby = await download()

@@ -48,9 +48,18 @@ export async function openPage(address, { setup, files }) {
       await until(`the button "${label}"`, () => run(`${button} != null`))
       await run(`${button}.click()`, true)
     },
+    async turn(label) {
+      const control = `[...document.querySelectorAll("label")]
+        .find(it => it.textContent == ${JSON.stringify(label)})`
+      await until(`the switch "${label}"`, () => run(`${control} != null`))
+      await run(`${control}.click()`, true)
+    },
+    // The file is then removed, so that the next download can have its name.
     async downloaded(name) {
       await until(name, () => existsSync(join(folder, name)))
-      return readFileSync(join(folder, name))
+      const file = readFileSync(join(folder, name))
+      rmSync(join(folder, name))
+      return file
     },
     async close() {
       // If it's killed, its helpers outlive it and go on writing to the folder.

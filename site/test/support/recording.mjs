@@ -134,5 +134,9 @@ export async function openRecordedPage(address) {
     assert.deepEqual(await shown(), expected)
   }
 
-  return { ...page, download, expectShown, hear, listen, now, pressAndHear, resumesInSilence, shown }
+  const reach = bar => until(`bar ${bar}`, async () => (await shown()).lit[0] == bar)
+
+  return {
+    ...page, download, expectShown, hear, listen, now, pressAndHear, reach, resumesInSilence, shown,
+  }
 }
