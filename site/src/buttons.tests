@@ -1,5 +1,5 @@
 import test_tabs { BrowserTab, css, open_tab, wait }
-import ./helpers { FakeSpeaker, chords_in }
+import ./helpers { FakeSpeaker, chords_in, hole }
 import ./speaker { Speaker }
 
 with test_tabs, Speaker = FakeSpeaker {}
@@ -167,4 +167,95 @@ test "a tune whose last bar is no ending waits on C, with nothing left to stall"
   reach(tab, 13)
   press(tab, "Story")
   expect text(tab, ".handed-back") == "Handed back: no ending to stall"
+}
+
+test "a press that comes too late for the speaker counts as made in the next bar" {
+  set_time_limit(120s)
+  (bar, expected, said) = each(
+    ("3", "C F G7 C Am Dm G7 Am Dm G7 (11 G7) C", ""),
+    ("20", fresh, "Handed back: no time for it"),
+  )
+
+  tab = handed_over()
+  tab.click("Play from bar {bar}, G7")
+  Speaker.revise.answer_next(:too_late)
+  press(tab, "Story")
+  expect night(tab) == expected and text(tab, ".handed-back") == said
+}
+
+// A night with a story in bar 21, which has just refused the bear.
+fn refused_night() -> BrowserTab {
+  tab = handed_over()
+  tab.click("Play from bar 20, G7")
+  press(tab, "Story Bear")
+  expect text(tab, ".handed-back") == "Handed back: no time for it"
+  tab
+}
+
+test "a refusal outlasts Stop and bedtime, and goes at the next playing or change" {
+  set_time_limit(120s)
+  tab = refused_night()
+  if each(true, false) { tab.click("Stop") } else { wait(10s) }
+  press(tab, "Water")
+  expect text(tab, ".handed-back") == "Handed back: no time for it"
+  tab.click(each("Play", "Play from bar 2, F", "Listen", "Give a bear token", "Remove the detours"))
+  expect text(tab, ".handed-back") == ""
+}
+
+type Change = note | token | bedtime | tempo | switch | other_tab
+
+test "any change stops the music and starts the night afresh" {
+  set_time_limit(120s)
+  tab = refused_night()
+  match each(Change.all) {
+    :note => tab.click(hole(1, 2, :f))
+    :token => tab.click("Take a water token")
+    :bedtime => tab.type("Bedtime", "21")
+    :tempo => tab.type("Tempo", "60")
+    :switch => for _ in 0..2 { tab.click("Let the toddler press") }
+    :other_tab => open_tab("/").click("Give a bear token")
+  }
+
+  expect tab.count(css(".detour")) == 0 and hand(tab)[1] == 2 and tab.is_visible("Play")
+  expect Speaker.hush.calls.size == 1 and text(tab, ".handed-back") == ""
+}
+
+test "the buttons don't work while the tune plays alone, and that doesn't cost the night" {
+  set_time_limit(120s)
+  tab = refused_night()
+  pressed = night(tab)
+  for label in each("Remove the detours,Play", "Listen").split(',') { tab.click(label) }
+  press(tab, "Water")
+  wait(20s)
+  if tab.is_checked("Remove the detours") { tab.click("Remove the detours") }
+  expect night(tab) == pressed and hand(tab) == [2, 1, 1] and Speaker.revise.calls.size == 1
+}
+
+test "tokens that were handed back at bedtime are in hand again from an earlier bar" {
+  set_time_limit(120s)
+  tab = refused_night()
+  wait(10s)
+  expect hand(tab) == [0, 0, 0] and tab.count(css(".coin.returned")) == 4
+  tab.click("Play from bar 1, C")
+  expect hand(tab) == [2, 1, 1] and tab.count(css(".coin.returned")) == 0
+  expect tab.count(css(".detour")) == 1
+}
+
+test "saves and links know nothing of the switch or a press" {
+  set_time_limit(120s)
+  tab = open_tab("/")
+  tab.click("Give a bear token")
+  tab.click("Copy a link")
+  before = (tab.stored(:local, "evening"), tab.copied())
+  for label in ["Let the toddler press", "Play", "Bear", "Copy a link"] { tab.click(label) }
+  expect before.0 is not none and (tab.stored(:local, "evening"), tab.copied()) == before
+  expect tab.count(css(".detour")) == 1 and tab.is_visible("Stop")
+}
+
+test "the toddler can press in a browser that makes no sound" {
+  tab = handed_over()
+  Speaker.play.answer_next(:unavailable)
+  tab.click("Play")
+  tab.click("Water")
+  expect chords_in(tab, ".detour > .bar") == "Am G7"
 }

@@ -113,3 +113,15 @@ test "the recording is what Play plays, with the detours or without them" {
   expect sound.size == played.size
   for i, sample in sound { expect F64(sample - played[i]).abs() < 1.0 / 32767.0 }
 }
+
+// Turning all of it down would change bars that were heard before the press.
+test "the recording of a night is what the speaker made of it, even where notes pile up" {
+  set_time_limit(120s)
+  tab = open_tab("/#Em:egbdbF,G:ECBBaF,G:eGaegc,F:aAADEe,C:ACAEGG~0~1~0~6~127")
+  for label in ["Let the toddler press", "Play", "Story"] { tab.click(label) }
+  strikes = Speaker.revise.calls[0].args.strikes
+  played = synth.render_streamed(strikes)
+  sound = recording(tab)
+  expect sound.size == played.size and played != synth.render(strikes)
+  for i, sample in sound { expect F64(sample - played[i]).abs() < 1.0 / 32767.0 }
+}

@@ -1,11 +1,14 @@
 import test_tabs { BrowserTab, css, open_tab }
 import ./arrangement { arrange }
+import ./detours { Token }
 import ./evening { Evening }
 import ./helpers { FakeSpeaker, Sketch, evening_of, fullest_evening }
 import ./music { Pitch }
-import ./plan { Bedtime, Tokens }
+import ./night { Night }
+import ./plan { Bedtime, Plan, Tokens }
 import ./score { Played, expand }
 import ./speaker { Speaker }
+import ./words
 
 with test_tabs, Speaker = FakeSpeaker {}
 
@@ -26,32 +29,34 @@ fn percent(tab: BrowserTab, target: Str, name: Str) -> Int {
 }
 
 // A selector for the boxes that should be around each bar. A detour is inside those that have begun
-// since the lullaby last sang.
+// since the lullaby last sang, and so is any waiting that another detour follows.
 fn boxes_around(score: [Played]) -> List<Text> {
   var boxes = List<Text>(), open = ""
-  for played in score {
+  for at, played in score {
     match played.part {
       :rocking => open = ".rocking"
       :lullaby(_) => open = ".lullaby"
-      :waiting(_) => open = ".lullaby > .waiting"
+      :waiting(_) => if not score[at..].any(it => it.opens_detour()) { open = ".lullaby" }
       :detour(detour, step) => if step == 0 { open += " > .token-{detour.token().name}" }
     }
 
-    boxes.push(open)
+    boxes.push(if played.is_waiting() { "{open} > .waiting" } else { open })
   }
 
   boxes
 }
 
 fn expect_drawn(evening: Evening) {
-  score = expand(evening.plan())
-  tab = open_tab("/#{evening.code()}")
+  expect_shown(open_tab("/#{evening.code()}"), expand(evening.plan()), evening.plan())
+}
+
+fn expect_shown(tab: BrowserTab, score: [Played], plan: Plan) {
   expect tab.texts(css(".bar > small")) == List.filled_by(score.size, at => "{at + 1}")
   expect tab.texts(css(".bar > b")) == score.map(it => Text(it.bar.chord.label))
-  expect tab.count(css(".detour")) == evening.plan().detours.size
+  expect tab.count(css(".detour")) == plan.detours.size
   for at, boxes in boxes_around(score) {
     expect tab.count(css(".diagram > {boxes} > #bar-{at}")) == 1
-    expect drawn_notes(tab, at, evening.tune.meter.beats) == score[at].bar.notes
+    expect drawn_notes(tab, at, plan.tune.meter.beats) == score[at].bar.notes
   }
 }
 
@@ -65,6 +70,31 @@ test "the diagram shows every bar of the score in its box, whatever the evening"
 }
 
 test "twelve detours are all drawn" { expect_drawn(fullest_evening()) }
+
+// Each press is made in a new playing, from the bar that it's paired with.
+test "the diagram and the speaker both have the night that the presses make" {
+  set_time_limit(120s)
+  presses: List<(Token, Int)> = each(
+    [(:story, 12), (:water, 20), (:bear, 0), (:story, 28), (:water, 1)],
+    List.filled_by(12, turn => (Token.all[turn % 3], 0)),
+    List.filled_by(4, turn => (Token.all[turn % 3], 6 + 6 * turn)),
+  )
+
+  var night = Night(fullest_evening().plan())
+  tab = open_tab("/#{fullest_evening().code()}")
+  tab.click("Let the toddler press")
+  for (token, at) in presses {
+    tab.click(css("#bar-{at}"))
+    expect Speaker.play.calls.last()?.args.strikes == arrange(night.score[at..], 500)
+    tab.click(words.name_of(token))
+    if night.press(token, at) is not none { continue }
+    revised = Speaker.revise.calls.last()?.args else panic("the speaker wasn't told")
+    expect revised.strikes == arrange(night.score[at..], 500) and revised.from_bar == 1
+  }
+
+  expect night.bought.detours.size >= 4
+  expect_shown(tab, night.score, night.bought)
+}
 
 test "the speaker is given the score from the bar that's pressed, as soft as it is by then" {
   set_time_limit(120s)
