@@ -8,6 +8,7 @@ import ./nursery { Nursery }
 import ./player
 import ./question { OfferQuestion, TrimQuestion }
 import ./sharing { Sharing }
+import ./sight { BrowserSight, Sight }
 import ./speaker { BrowserSpeaker, Speaker }
 import ./state
 import ./tonight { Tonight }
@@ -15,7 +16,7 @@ import ./tonight { Tonight }
 // The site works from any folder.
 const config = site.Config { base: "./" }
 
-with Speaker = BrowserSpeaker {}
+with Speaker = BrowserSpeaker {}, Sight = BrowserSight {}
 
 type Shortcut = undo | redo
 

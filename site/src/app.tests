@@ -1,7 +1,7 @@
 import test_tabs { BrowserTab, css, open_tab, wait }
-import ./helpers { FakeSpeaker, chords_in }
+import ./helpers { FakeSight, FakeSpeaker, chords_in }
 
-with test_tabs, Speaker = FakeSpeaker {}
+with test_tabs, Speaker = FakeSpeaker {}, Sight = FakeSight {}
 
 test "the diagram nests each detour inside the lullaby, or inside the detour that it stalls" {
   tab = open_tab("/")

@@ -1,7 +1,8 @@
 import test_tabs { BrowserTab, css, open_tab }
-import ./helpers { chords_in }
+import ./helpers { FakeSight, chords_in }
+import ./sight { Sight }
 
-with test_tabs
+with test_tabs, Sight = FakeSight {}
 
 fn reckoning(tab: BrowserTab) -> Text { tab.texts(css(".reckoning p")).join("") }
 

@@ -1,3 +1,21 @@
+.frame { position: relative }
+
+/* It lies along the lullaby's title, where it covers no bar. */
+.to-bedtime {
+  position: absolute;
+  inset: 0 0 auto auto;
+  display: flex;
+  align-items: center;
+  gap: 0.15rem;
+  height: 25px;
+  padding: 0 0.3rem 0 0.7rem;
+  border-radius: 1rem;
+  background: var(--moon);
+  color: #2b2140;
+  font-size: 0.8rem;
+  font-weight: 600;
+}
+
 .diagram {
   display: flex;
   align-items: start;

@@ -5,17 +5,49 @@ import widgets/list_keys
 import ./music { Bar, Pitch }
 import ./score { Played }
 import ./scrolling
+import ./sight { Sight }
 import ./token_icon { TokenIcon }
 import ./words
 
 // `current` is the bar that's being heard, and `on.pick` is told of one that's pressed.
 pub view Diagram(score: [Played], current: Int?, on.pick: Int) {
+  // The next bar mustn't snatch the view away from someone who asked to see bedtime.
+  action linger() {
+    restart if running
+
+    await sleep(4s)
+  }
+
   task follow_the_music {
     restart on current
 
-    if current is some(at) { scrolling.center("diagram", "bar-{at}") }
+    at = current else return linger.stop()
+    if not linger.running { scrolling.center("diagram", "bar-{at}") }
   }
 
+  task watch_for_bedtime {
+    restart on score
+
+    await next_draw()
+    Sight.watch("diagram", "bar-{score.size - 1}")
+  }
+
+  fn show_bedtime() {
+    scrolling.center("diagram", "bar-{score.size - 1}")
+    if current is not none { linger() }
+  }
+
+  <div class="frame">
+    <Boxes score={score} current={current} on.pick={on.pick(value)}/>
+    if not sight.is_in_sight {
+      <button class="plain to-bedtime" on.click={show_bedtime()}>
+        "Bedtime: bar {score.size}"<Icon name={icons.chevron_right}/>
+      </button>
+    }
+  </div>
+}
+
+view Boxes(score: [Played], current: Int?, on.pick: Int) {
   rocking = score.count(it => it.part == :rocking)
 
   <div class="diagram" id="diagram">
@@ -42,7 +74,12 @@ pub view Diagram(score: [Played], current: Int?, on.pick: Int) {
           <BarCard score={score} at={at} current={current} on.pick={on.pick(value)}/>
         } else if score[at - 1].part is :lullaby(_) {
           <NextDetour score={score} from={at} current={current} on.pick={on.pick(value)}/>
-          <WaitingBox score={score} start={end_of_detours(score, at)} current={current} on.pick={on.pick(value)}/>
+          <WaitingBox
+            score={score}
+            start={end_of_detours(score, at)}
+            current={current}
+            on.pick={on.pick(value)}
+          />
         }
       }
     </div>
@@ -92,6 +129,7 @@ view DetourBox(score: [Played], start: Int, current: Int?, on.pick: Int) {
 // The bars that wait from `start` on, if any do.
 view WaitingBox(score: [Played], start: Int, current: Int?, on.pick: Int) {
   bars = score[start..].find_where(it => not it.is_waiting()) else 0
+
   if bars == 0 { return }
 
   <div class="box waiting" role="group" aria-label="Waiting" style.flex-grow={bars}>

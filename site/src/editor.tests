@@ -1,9 +1,10 @@
 import test_tabs { BrowserTab, css, open_tab }
-import ./helpers { FakeSpeaker, chords_in, hole, notes_in }
+import ./helpers { FakeSight, FakeSpeaker, chords_in, hole, notes_in }
 import ./music { Pitch }
+import ./sight { Sight }
 import ./speaker { Speaker }
 
-with test_tabs, Speaker = FakeSpeaker {}
+with test_tabs, Speaker = FakeSpeaker {}, Sight = FakeSight {}
 
 fn endings(tab: BrowserTab) -> List<Text> { tab.texts(css(".ending .number")) }
 

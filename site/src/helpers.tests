@@ -4,6 +4,7 @@ import ./arrangement { Strike }
 import ./evening { Evening }
 import ./music { Bar, Pitch, everyday_chords }
 import ./notation
+import ./sight { Sight }
 import ./speaker { Speaker }
 import ./synth { sample_rate }
 import ./tune { Meter, Tune, most_bars }
@@ -81,6 +82,13 @@ pub FakeSpeaker is Speaker {
   fn wait_for_interruption(self) -> Speaker.wait_for_interruption {
     if @is_paused { :interrupted } else { :timed_out }
   }
+}
+
+// Everything is always in sight, so no layout is needed.
+pub data FakeSight {}
+
+pub FakeSight is Sight {
+  fn watch(self, _frame_id: Str, _element_id: Str) {}
 }
 
 pub fn hole(bar: Int, beat: Int, pitch: Pitch) -> Text {

@@ -1,8 +1,9 @@
 import test_tabs { BrowserTab, css, open_tab, wait }
-import ./helpers { FakeSpeaker }
+import ./helpers { FakeSight, FakeSpeaker }
+import ./sight { Sight }
 import ./speaker { Speaker }
 
-with test_tabs, Speaker = FakeSpeaker {}
+with test_tabs, Speaker = FakeSpeaker {}, Sight = FakeSight {}
 
 fn clutter(tab: BrowserTab) -> List<Int> {
   [".cup", ".book", ".bear"].map(thing => tab.count(css(".nursery {thing}")))

@@ -1,7 +1,8 @@
 import test_tabs { BrowserTab, css, open_tab, role, wait }
-import ./helpers { FakeSpeaker, chords_in, hole }
+import ./helpers { FakeSight, FakeSpeaker, chords_in, hole }
+import ./sight { Sight }
 
-with test_tabs, Speaker = FakeSpeaker {}
+with test_tabs, Speaker = FakeSpeaker {}, Sight = FakeSight {}
 
 // The first tune has three beats to a bar, at 100 a minute.
 const bar_time = 1800ms

@@ -1,10 +1,11 @@
 import test_tabs { BrowserTab, css, open_tab }
-import ./helpers { FakeSpeaker, chords_in, hole, notes_in, strength_of }
+import ./helpers { FakeSight, FakeSpeaker, chords_in, hole, notes_in, strength_of }
 import ./music
+import ./sight { Sight }
 import ./speaker { Speaker }
 import ./synth
 
-with test_tabs, Speaker = FakeSpeaker {}
+with test_tabs, Speaker = FakeSpeaker {}, Sight = FakeSight {}
 
 const shared = "/#G:D-,C:C-~1~0~0~4~80"
 

@@ -1,11 +1,12 @@
 import test_tabs { BrowserTab, css, open_tab }
-import ./helpers { FakeSpeaker, Sketch, evening_of, hole, notes_in, tune_of }
+import ./helpers { FakeSight, FakeSpeaker, Sketch, evening_of, hole, notes_in, tune_of }
 import ./music { Pitch }
 import ./notation
 import ./plan { Tokens }
+import ./sight { Sight }
 import ./speaker { Speaker }
 
-with test_tabs, Speaker = FakeSpeaker {}
+with test_tabs, Speaker = FakeSpeaker {}, Sight = FakeSight {}
 
 // What a parent may have made. It's a song with one thing changed, or a lullaby of their own.
 type Work =

@@ -2,15 +2,16 @@ import test_tabs { BrowserTab, css, open_tab }
 import ./arrangement { arrange }
 import ./detours { Token }
 import ./evening { Evening }
-import ./helpers { FakeSpeaker, Sketch, evening_of, fullest_evening }
+import ./helpers { FakeSight, FakeSpeaker, Sketch, evening_of, fullest_evening }
 import ./music { Pitch }
 import ./night { Night }
 import ./plan { Bedtime, Plan, Tokens }
 import ./score { Played, expand }
+import ./sight { Sight }
 import ./speaker { Speaker }
 import ./words
 
-with test_tabs, Speaker = FakeSpeaker {}
+with test_tabs, Speaker = FakeSpeaker {}, Sight = FakeSight {}
 
 // Reads a bar's notes back from where its dots are drawn.
 fn drawn_notes(tab: BrowserTab, at: Int, beats: Size) -> List<Pitch?> {
