@@ -87,6 +87,7 @@ spec fn Plan.has_excuse_to_skip(self, detour: Detour) -> Bool {
 
 pub fn Plan.take_if_allowed(edit self, detour: Detour) {
   claim @tune == old @tune and @tokens == old @tokens and @bedtime == old @bedtime
+  claim @detours == if (old self).allows(detour) { old @detours + [detour] } else { old @detours }
   claim not @allows(detour)
   claim every other: Detour {
     if @allows(other) { (old self).allows(other) }

@@ -127,7 +127,7 @@ fn add_detours(edit score: List<Played>, tune: Tune, stalls: [Detour], ending: I
   }
 }
 
-fn add_detour(edit score: List<Played>, detour: Detour, bars: [Bar]) {
+pub fn add_detour(edit score: List<Played>, detour: Detour, bars: [Bar]) {
   proved require flows(score) and score.size > 0 and bars.size > 0
   proved require opening_fits(score[score.size - 1].bar.chord, bars[0])
   proved require runs_in_order(score)
