@@ -75,12 +75,13 @@ pub fn Night.press(edit self, token: Token, at: Int) -> Refusal? {
     none => identical(self, old self) and result == @bought.refusal(token, from: @bars_begun(at))
   }
 
-  // It costs one token of the kind that's pressed, and the detour's bars come out of the waiting.
+  // It costs one token of the kind that's pressed.
   claim every kind: Token {
     @in_hand(kind)
       == (old self).in_hand(kind) - (if result is none and kind == token { 1 } else { 0 })
   }
 
+  // The detour's bars come out of the waiting, and not the rocking.
   claim rocking_in(@score) == rocking_in(old @score)
 
   detour = @choice(token, at) else return @bought.refusal(token, from: @bars_begun(at))
@@ -241,7 +242,6 @@ fn with_detour(score: [Played], detour: Detour, tune: Tune, place: Int) -> List<
   add_detour(edit start, detour, detour.bars(tune))
   rest = delayed(score[place..])
 
-  prove start == score[..place] + start[place..]
   prove rocking_in(start[place..]) == 0 and waiting_in(start[place..]) == 0
   prove every played in start { is_what_it_says(played, tune) }
   proof goes_on_softer(start, rest, score, tune, detour)

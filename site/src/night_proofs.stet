@@ -117,7 +117,6 @@ pub proof fn waits_to_the_end(score: [Played], tune: Tune) {
     }
   } by {
     never_goes_back(score, earlier, later)
-    never_goes_back(score, later, score.size - 1)
   }
 }
 
@@ -162,8 +161,6 @@ pub proof fn stops_short_of_home(score: [Played], tune: Tune, place: Int, detour
   claim is_due(score[..place], detour.ending)
     and is_about_to_end(score[..place], tune, detour.ending)
   claim flows(score[..place]) and runs_in_order(score[..place])
-
-  prove is_what_it_says(score[place - 1], tune)
 }
 
 // `start` ends with a detour, and `rest` is the end of the score that it was put into.
@@ -185,6 +182,5 @@ pub proof fn goes_on_softer(
   claim is_well_made(start + rest, tune)
 
   prove every played in rest { is_what_it_says(played, tune) }
-  prove flows(start + rest)
   prove runs_in_order(start + rest)
 }
