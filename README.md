@@ -90,9 +90,9 @@ then starts with no detours, and the buttons Water, Story and Bear buy them whil
 
 ## What's proved
 
-**The score** is the list of bars that the diagram and the sound are made from. These hold for every
-tune, set of tokens and bedtime, whatever the search proposes. The claims are in score.stet and
-plan.stet.
+**The score** is the list of bars that the diagram and the sound are made from. With the switch
+off, these hold for every tune, set of tokens and bedtime, whatever the search proposes. The claims
+are in score.stet and plan.stet.
 
 - The score has exactly as many bars as bedtime, and the last is the tune's own, on the home chord.
 - Taking out the detours and the rocking leaves the original bars, in order and at full volume.
@@ -105,6 +105,20 @@ plan.stet.
   The reason that's worked out for it is true.
 - The volume starts at 100%. It drops by at least a tenth wherever a detour begins, up to the
   twelfth, and changes nowhere else. It's never below 10%.
+
+**A night in which the toddler presses** has its claims in night.stet. They hold after any presses, in
+any bars and in any order.
+
+- The score has exactly as many bars as bedtime, and the last is the tune's own, on the home chord.
+- A press changes neither the bar that it counts as made in, nor any before that. Which bar that is,
+  and that the sound then follows the score, are only tested.
+- Taking out the detours, the waiting and the rocking leaves the original bars. The rocking is as with
+  the switch off. Waiting has the chord of the tune's last bar but one and no melody, and only detours
+  come between it and the last bar.
+- Each detour fits the bar that really comes before it, is played once and whole, and costs one token
+  of the kind that was pressed. The volume drops wherever one begins, and changes nowhere else.
+- A press buys just the detour that's described above, and puts it where that says. It's refused only
+  if there's none. The night is then unchanged, and the reason that's worked out is true.
 
 **The musical judgments** are exactly those that are described above: which notes a chord holds,
 which bars are endings, which chords can follow which, which detours are on offer and where they
@@ -124,7 +138,7 @@ every note stays where it was. The claims are in tune.stet. That the page asks f
   that are struck equally hard, the one after more delays is weaker.
 
 The proofs stop at those notes. They say nothing of a call that panics, but turning a plan into a
-score is proved not to.
+score or a night, and spending a token that's in hand, are proved not to.
 
 ## What's only tested
 
@@ -139,7 +153,11 @@ score is proved not to.
 - That the page makes a sound. site/test/sound.mjs plays the built site in Chromium, and records what
   reaches the loudspeaker. That has to match the download, stop at Stop, and never be two playings at
   once.
-- That a pause stops it for good. Beside that script, interruption.mjs and pauses.mjs suspend each kind
+- That the music goes on through a press. night.mjs and presses.mjs press while it plays, also before
+  the sound has begun, on a bar line, on a busy page and in the longest night. What's recorded has to
+  match the download made afterwards, sample for sample.
+- When a night is kept or starts afresh, handing tokens back at the last bar, and the layout on a phone.
+- That a pause stops it for good. interruption.mjs, pauses.mjs and presses.mjs suspend each kind
   of sound, resume it, and have to record silence. No real phone has been tried. The page tests use a
   fake speaker.
 
@@ -150,6 +168,9 @@ Nothing checks that it sounds good, or that these rules suit a musician's ear.
 - A link or a saved lullaby is refused unless it's within the limits above, and the page says so. A
   saved one is then kept in the browser's storage, under "evening.unread", before it's written over.
 - Each sound is measured before it's played or saved. One that would clip is turned down as a whole.
+  The toddler's night can't be known beforehand, so it's turned down from the sample that would clip.
+- A press is taken only if the browser has time to change the next bar. Otherwise it counts as made in
+  that bar.
 
 ## The code
 
@@ -157,10 +178,10 @@ It's all in site/src.
 
 | | |
 |-|-|
-| The rules | music, tune, endings, detours, plan, search and score, in that order |
-| The sound | arrangement, synth, wav and speaker |
+| The rules | music, tune, endings, detours, plan, search, score and night, in that order |
+| The sound | arrangement, synth, wav, bar_queue and speaker |
 | The state | evening, state and player |
-| The views | app, bargain, tonight, diagram, nursery, toddler, editor, roll, findings, question and sharing |
+| The views | app, bargain, tonight, buttons, diagram, nursery, toddler, editor, roll, findings, question and sharing |
 
 It uses Stet's look, icons, menus, dialog, toasts, shortcuts, list_keys and extra/undo. It leaves out
 extra/tree_view, which draws rows to open and close, because the diagram has to show time from left
