@@ -1,6 +1,7 @@
 #!/usr/bin/env node
 // Presses the toddler's buttons at awkward moments, and compares what's heard with the download.
 import assert from "node:assert/strict"
+import { until } from "./support/chromium.mjs"
 import { holdNextSound, holds, interruptedAt, openRecordedPage, rate } from "./support/recording.mjs"
 
 // This runs in the page. It presses a button so long after a bar lights up, and is busy for the last
@@ -38,6 +39,7 @@ await withNight("F:Ac,G:BG,C:e-~1~2~1~12~132", async page => {
   await page.run(`(${holdNextSound})()`)
   await page.press("Play")
   await page.press("Story")
+  await until("the recorder", () => page.run("window.catchUp != null"))
   const started = await page.hear("the night", () => page.run("letItResume()"))
   await page.pressInBar("Story", 4, 890)
   await page.pressInBar("Water", 7, 1100, 1000)
@@ -72,11 +74,11 @@ await withNight("F:Ac,G:BG,C:e-~1~2~1~12~132", async page => {
 // This is the longest night, at 5:20. A press still counts in its own bar until the last half second.
 await withNight(`${"F:AGFA,C:C---,".repeat(15)}G:DEFG,C:C---~4~4~4~80~60`, async page => {
   const rocking = await page.run(`document.querySelectorAll(".rocking .bar").length`)
-  const started = await page.pressAndHear(`Play from bar ${rocking + 1}, F`)
+  const started = await page.pressAndHear(`Play from bar ${rocking}, C`)
   await page.pressInBar("Water", rocking + 1, 3450)
   await page.reach(rocking + 2)
   assert.deepEqual(await page.barsOf("water"), [rocking + 2, rocking + 3])
-  const heard = await page.listen(0, started + 8 * rate)
+  const heard = await page.listen(0, started + 12 * rate)
   const detour = (await page.download()).slice((rocking + 1) * 4 * rate).slice(0, 4 * rate)
   assert.ok(holds(heard, detour), "the detour wasn't heard whole")
 })

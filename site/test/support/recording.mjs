@@ -13,12 +13,13 @@ function wiretap() {
   window.heard = []
   window.AudioContext = class extends AudioContext {
     #tap = new GainNode(this)
+    #tapped
 
     constructor(options) {
       super(options)
       window.audio = this
       window.heardRate = this.sampleRate
-      this.audioWorklet.addModule("/recorder.js").then(() => {
+      this.#tapped = this.audioWorklet.addModule("/recorder.js").then(() => {
         const recorder = new AudioWorkletNode(this, "recorder")
         let caughtUp
         recorder.port.onmessage = ({ data }) => data ? window.heard.push(...data) : caughtUp()
@@ -29,6 +30,9 @@ function wiretap() {
         this.#tap.connect(recorder).connect(super.destination)
       })
     }
+
+    // Until the recorder is in place, nothing reaches the loudspeaker, and a sound would start late.
+    async resume() { await Promise.all([super.resume(), this.#tapped]) }
 
     get destination() { return this.#tap }
   }
