@@ -22,19 +22,37 @@ shared as a link or a WAV file. The page works out every sample of the sound its
 
 It's written in Stet, whose pages are experimental. It has only been tried in Chromium.
 
+## When there's time to spare
+
+Detours grow to fill the time before bed. The bars that they still can't fill are **spare**, and hold
+as many whole **verses** as fit. What's left over is **rocking**, on the home chord with no melody, so
+that's always shorter than the tune. The rocking comes first, then the verses, and then the lullaby
+with its detours.
+
+- **A verse** is the tune from its first bar to its last, note for note and at full volume. It costs
+  no token, and nothing stalls it. The toddler listens, and stays awake, so its last bar is played like
+  any other, and not as the night's last chord.
+- **The diagram and the caption** call them "Verse 1", "Verse 2" and so on. Their bars can be pressed,
+  and are in the download.
+- **The sum** counts the verses' bars by themselves, and only the rocking is "to spare".
+- **A bedtime is never refused** for being late. The page offers the earlier one that leaves no spare
+  bars, and so neither rocking nor verses.
+- **Remove the detours** takes the rocking and the verses away too, which leaves the tune once.
+
 ## When the toddler presses
 
 Turn on **Let the toddler press**, which is off at every load, and hand over the phone. The night
 then starts with no detours, and the buttons Water, Story and Bear buy them while it plays.
 
-- **Waiting.** The rocking is the same as with the switch off. The bars that detours would have filled
-  wait just before the last bar, on the chord of the tune's last bar but one, with no melody. Those
-  that come after both the sounding bar and the last detour are **free**.
+- **Waiting.** The rocking and the verses are the same as with the switch off. The bars that detours
+  would have filled wait just before the last bar, on the chord of the tune's last bar but one, with no
+  melody. Those that come after both the sounding bar and the last detour are **free**.
 - **A press** buys one detour, and uses up as many free bars. It goes to the first ending not yet begun
   that has one which fits, is unused and is no longer than the free bars. There it takes the longest
   that leaves two free bars for each token that's then in hand, or else the shortest. Among surprises
   it takes the first in the list of endings. A press in a bar's last half second may count as made in
-  the next bar.
+  the next bar. A verse's endings don't count, so a press during a verse buys what it would during
+  the rocking.
 - **The detour** follows any others at its ending. At the last bar it takes the earliest free bars.
   It's drawn inside the ending's detour before it, and so is any waiting that comes between the two.
 - **If nothing can be bought,** the token stays in hand. The page gives the reason, counting only
@@ -48,13 +66,10 @@ then starts with no detours, and the buttons Water, Story and Bear buy them whil
   nothing of it.
 - **Remove the detours** removes the waiting too, and the buttons don't work meanwhile. Turning it off
   brings the same night back, even if Play was pressed to hear the tune alone.
+- **The other controls stay unlocked** all night, since the parent must always be able to stop it.
 
 ## Where the brief is silent
 
-- **Time to spare.** Detours grow to fill the time before bed. If they still can't, the lullaby
-  starts late, after some bars of rocking on the home chord with no melody. Rocking may fill any
-  spare time, so the page offers an earlier bedtime but never refuses one for it. **Remove the
-  detours** takes the rocking away too.
 - **An ending** is a bar of C after G, G7 or F, in which the melody begins on a note of the chord
   and rests on it for more than half the bar. In the last bar, the melody may do anything.
 - **The last chord** is the one in the last bar that the parent wrote, even if the tune ends G, C, C.
@@ -67,6 +82,8 @@ then starts with no detours, and the buttons Water, Story and Bear buy them whil
 - **A surprise chord** is A♭, Am, Fm, F, Em or E♭, and is never the chord that's already playing.
 - **Nesting.** Each detour stops one step from home, so the next can stall it in turn. The diagram
   draws that one inside it. No ending is stalled twice in the same way.
+- **A box's name** in the diagram is shown whole, or else just its icon is. What a detour does, as in
+  "a surprise chord", is likewise whole or left out.
 - **Limits.** A tune is in C, has 2 to 32 bars with one chord in each, and ends on C. There are up to
   four tokens of each kind. Bedtime is at most bar 80, and a tune that outgrows it pushes it later.
 - **Any change stops the music,** so that what's heard is always what's shown. A toddler's press
