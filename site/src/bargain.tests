@@ -42,17 +42,17 @@ test "a token is handed back if no chord fits, or if every way has been used" {
 test "a new tempo leaves the bargain as it was" {
   tab = open_tab("/#G:D-,C:C-~1~1~0~9~100")
   tab.type("Tempo", "60")
-  expect chords_in(tab, ".bar") == "C C C C G A♭ G G C" and coins(tab, "spent") == [1, 1, 0]
+  expect chords_in(tab, ".bar") == "G C G C G A♭ G G C" and coins(tab, "spent") == [1, 1, 0]
 }
 
-test "time that the tokens can't fill is spent rocking, until bedtime is brought forward" {
+test "time that the tokens can't fill is sung through, until bedtime is brought forward" {
   tab = open_tab("/")
   for token in ["water", "water", "story", "story"] { tab.click("Take a {token} token") }
   expect tab.is_disabled("Take a water token")
   expect reckoning(tab) == "8 bars of lullaby + 6 of stalling + 8 to spare, for rocking first"
-  expect tab.count(css(".rocking .bar")) == 8 and tab.texts(css(".bar.last small")) == ["22"]
+  expect tab.count(css(".verse .bar")) == 8 and tab.texts(css(".bar.last small")) == ["22"]
   tab.click("Go to bed at bar 14")
-  expect tab.count(css(".rocking")) == 0 and tab.texts(css(".bar.last small")) == ["14"]
+  expect tab.count(css(".rocking, .verse")) == 0 and tab.texts(css(".bar.last small")) == ["14"]
 }
 
 test "there are at most four tokens of a kind" {

@@ -42,6 +42,11 @@
 
 .lullaby { background: color-mix(in srgb, var(--tint) 7%, #14142e) }
 
+.verse {
+  --tint: #8fdcc4;
+  background: color-mix(in srgb, var(--tint) 7%, #14142e);
+}
+
 .rocking, .waiting {
   --tint: #a5a8c4;
   border-style: dashed;

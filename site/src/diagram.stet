@@ -49,6 +49,7 @@ pub view Diagram(score: [Played], current: Int?, on.pick: Int) {
 
 view Boxes(score: [Played], current: Int?, on.pick: Int) {
   rocking = score.count(it => it.part == :rocking)
+  spare = score.count(it => it.is_spare())
 
   <div class="diagram" id="diagram">
     if rocking > 0 {
@@ -59,17 +60,22 @@ view Boxes(score: [Played], current: Int?, on.pick: Int) {
         }
       </div>
     }
+    for at in rocking..spare {
+      if score[at].part is :verse(_, 0) {
+        <VerseBox score={score} start={at} current={current} on.pick={on.pick(value)}/>
+      }
+    }
     <div
       class="box lullaby"
       role="group"
       aria-label="The lullaby"
-      style.flex-grow={score.size - rocking}
+      style.flex-grow={score.size - spare}
     >
       <span class="title"><Icon name={icons.music}/><b>"The lullaby"</b></span>
-      if score.size - rocking > 6 {
+      if score.size - spare > 6 {
         <span class="title bedtime"><b>"Last chord"</b><Icon name={icons.moon}/></span>
       }
-      for at in rocking..score.size {
+      for at in spare..score.size {
         if score[at].part is :lullaby(_) {
           <BarCard score={score} at={at} current={current} on.pick={on.pick(value)}/>
         } else if score[at - 1].part is :lullaby(_) {
@@ -83,6 +89,20 @@ view Boxes(score: [Played], current: Int?, on.pick: Int) {
         }
       }
     </div>
+  </div>
+}
+
+// The verse that begins at `start`.
+view VerseBox(score: [Played], start: Int, current: Int?, on.pick: Int) {
+  :verse(number, _) = score[start].part else return
+  bars = score.count(it => it.part is :verse(other, _) and other == number)
+  name = words.name_of_verse(number)
+
+  <div class="box verse" role="group" aria-label={name} style.flex-grow={bars}>
+    <span class="title"><Icon name={icons.repeat}/><b>{name}</b></span>
+    for at in start..start + bars {
+      <BarCard score={score} at={at} current={current} on.pick={on.pick(value)}/>
+    }
   </div>
 }
 

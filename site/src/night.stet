@@ -7,7 +7,7 @@ import ./night_proofs {
   waiting_is_no_music, waits_to_the_end,
 }
 import ./plan { Plan, Refusal, for_sale, is_for_sale }
-import ./score { Part, Played, add_detour, most_delays, without_detours }
+import ./score { Part, Played, add_detour, most_delays, rocking_and_verses, without_detours }
 import ./score_proofs {
   delays_only_grow, detours_are_few, flows, is_what_it_says, lullaby_in, runs_in_order, spent_in,
   times_heard,
@@ -32,18 +32,17 @@ pub type Night { pub readonly bought: Plan, pub readonly score: List<Played> }
   claim every token: Token { spent_in(@score, token) == @bought.spent(token) }
   claim rocking_in(@score) + waiting_in(@score) == @bought.spare_bars()
 
-// It has the plan's rocking, and waits for as long as the plan's detours would have lasted.
+// It has the plan's rocking and verses, and waits for as long as its detours would have lasted.
 pub fn Night.new(plan: Plan) -> Night {
   claim never panics
   claim result.bought == plan.unspent() and result.bought.detours.is_empty()
-  claim every at, played in result.score { (played.part == :rocking) == (at < plan.spare_bars()) }
+  claim every at, played in result.score { played.is_spare() == (at < plan.spare_bars()) }
 
   (tune, last) = (plan.tune, plan.tune.last_index())
-  rocking = at_first(Bar.empty(home, tune.meter.beats), :rocking)
   waiting = at_first(Bar.empty(tune.bars[last - 1].chord, tune.meter.beats), :waiting(last))
   sung = List.filled_by(last, index => at_first(tune.bars[index], :lullaby(index)))
   prove lullaby_in(sung) == tune.bars[..last]
-  var score = List.filled(plan.spare_bars(), rocking) + sung
+  var score = rocking_and_verses(plan) + sung
   prove lullaby_in(score) == tune.bars[..last]
   prove rocking_in(score) == plan.spare_bars() and waiting_in(score) == 0
   score.append(List.filled(plan.bedtime - 1 - score.size, waiting))

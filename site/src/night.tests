@@ -3,7 +3,7 @@ import ./evening { Evening }
 import ./helpers { Sketch, evening_of }
 import ./notation { write_bars }
 import ./plan { Bedtime, Tokens }
-import ./score { without_detours }
+import ./score { expand, without_detours }
 
 test "a fresh night keeps the rocking, and waits on the last bar but one for the rest" {
   night = Night(evening_of("F:AF,G7:DB,C:c-~1~0~0~7~100").plan())
@@ -53,7 +53,15 @@ data Model { plan: Plan, parts: List<Part>, hand: List<Token> }
 
 fn Model.new(plan: Plan) -> Model {
   last = plan.tune.last_index()
-  parts = List.filled(plan.spare_bars(), Part.rocking)
+  var rocking = plan.spare_bars(), verses = List<Part>(), number = 0
+  while rocking >= plan.tune.bars.size {
+    rocking -= plan.tune.bars.size
+    number += 1
+    for index in 0..=last { verses.push(:verse(number, index)) }
+  }
+
+  parts = List.filled(rocking, Part.rocking)
+    + verses
     + List.filled_by(last, index => Part.lullaby(index))
     + List.filled(plan.detours.sum(it => it.length()), Part.waiting(last))
     + [Part.lullaby(last)]
@@ -112,6 +120,8 @@ test "any presses give the night that the ticket describes, and never move bedti
   set_time_limit(120s)
   plan = Evening { tune: sketch.tune(), tokens, bedtime, tempo: 100 }.plan()
   var night = Night(plan), model = Model(plan)
+  spare = expand(plan)[..plan.spare_bars()]
+  expect night.score.map(it => it.part) == model.parts and night.score[..spare.size] == spare
   for (token, bar) in presses {
     expect night.in_hand(token) == model.hand.count(it => it == token)
     if night.in_hand(token) == 0 { continue }
@@ -120,6 +130,7 @@ test "any presses give the night that the ticket describes, and never move bedti
     expect night.press(token, at) == model.press(token, at)
     expect night.score.map(it => it.part) == model.parts
     expect night.score[..at + 1] == before[..at + 1] and night.score.size == plan.bedtime
+    expect night.score[..spare.size] == spare
     expect without_detours(night.score).map(it => it.bar) == plan.tune.bars
     for index, played in night.score {
       expect played.delays == night.score[..index + 1].count(it => it.opens_detour())

@@ -52,7 +52,7 @@ spec fn sung_in(score: [Played]) -> Int { score.count(it => it.part is :lullaby(
 // The index of the tune's next bar, once this part has begun.
 spec fn next_sung(part: Part) -> Int {
   match part {
-    :rocking => 0
+    :rocking | :verse(_, _) => 0
     :lullaby(index) => index + 1
     :detour(detour, _) => detour.ending
     :waiting(until) => until

@@ -111,6 +111,14 @@ pub fn Plan.spare_bars(self) -> Int {
   @bedtime - @tune.bars.size - @detours.sum(it => it.length())
 }
 
+// The spare bars hold as many whole verses as fit.
+pub fn Plan.verses(self) -> Int { @spare_bars() / @tune.bars.size }
+
+pub fn Plan.verse_bars(self) -> Int { @verses() * @tune.bars.size }
+
+// The spare bars that the verses leave over.
+pub fn Plan.rocking_bars(self) -> Int { @spare_bars() - @verse_bars() }
+
 pub fn Plan.spent(self, token: Token) -> Int { @detours.count(it => it.token() == token) }
 
 pub fn Plan.handed_back(self, token: Token) -> Int {

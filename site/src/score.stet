@@ -10,10 +10,16 @@ import ./tune { Tune }
 
 pub const most_delays = 3 * most_tokens
 
-// What a bar belongs to. If the detours don't use up the time, the cradle is rocked for the spare
-// bars, and the lullaby starts that much later. When the toddler presses, the bars that no detour
-// has taken yet wait before the tune's last bar, whose index is `until`.
-pub type Part = rocking | lullaby(index: Int) | detour(Detour, step: Int) | waiting(until: Int)
+// What a bar belongs to. If the detours don't use up the time, rocking and verses fill the spare
+// bars, and the lullaby starts that much later. Verses are numbered from 1. When the toddler
+// presses, the bars that no detour has taken yet wait before the tune's last bar, whose index is
+// `until`.
+pub type Part =
+  | rocking
+  | verse(number: Int, index: Int)
+  | lullaby(index: Int)
+  | detour(Detour, step: Int)
+  | waiting(until: Int)
 
 // `delays` is the number of detours that have begun by this bar.
 pub data Played { bar: Bar, part: Part, delays: Int }
@@ -21,6 +27,8 @@ pub data Played { bar: Bar, part: Part, delays: Int }
 pub fn Played.opens_detour(self) -> Bool { @part is :detour(_, 0) }
 
 pub fn Played.is_waiting(self) -> Bool { @part is :waiting(_) }
+
+pub fn Played.is_spare(self) -> Bool { @part is :rocking | :verse(_, _) }
 
 pub fn expand(plan: Plan) -> List<Played> {
   claim never panics
@@ -33,8 +41,8 @@ pub fn expand(plan: Plan) -> List<Played> {
   // Removing all the detours leaves the original lullaby.
   claim without_detours(result).map(it => it.bar) == plan.tune.bars
 
-  // The spare bars are rocked before the lullaby starts, on the home chord and with no melody.
-  claim every at, played in result { (played.part == :rocking) == (at < plan.spare_bars()) }
+  // Rocking and verses take just the spare bars, which come before the lullaby starts.
+  claim every at, played in result { played.is_spare() == (at < plan.spare_bars()) }
   claim every played in result { is_what_it_says(played, plan.tune) }
 
   // Each detour is played whole, just before the ending that it stalls.
@@ -64,8 +72,7 @@ pub fn expand(plan: Plan) -> List<Played> {
     spent_in(result, token) + plan.handed_back(token) == plan.tokens.count(token)
   }
 
-  rocking = Played { bar: Bar.empty(home, plan.tune.meter.beats), part: :rocking, delays: 0 }
-  var score = List.filled(plan.spare_bars(), rocking)
+  var score = rocking_and_verses(plan)
   for index, bar in plan.tune.bars {
     spec done = plan.detours.filter(it => it.ending < index)
 
@@ -75,7 +82,7 @@ pub fn expand(plan: Plan) -> List<Played> {
     invariant lullaby_in(score) == plan.tune.bars[..index]
     invariant flows(score) and delays_in(score) == done.size
     invariant runs_in_order(score) and is_due(score, index)
-    invariant every at, played in score { (played.part == :rocking) == (at < plan.spare_bars()) }
+    invariant every at, played in score { played.is_spare() == (at < plan.spare_bars()) }
     invariant every played in score { is_what_it_says(played, plan.tune) }
     invariant every detour: Detour { times_heard(score, detour) == done.count(it => it == detour) }
     invariant every token: Token {
@@ -93,6 +100,19 @@ pub fn expand(plan: Plan) -> List<Played> {
   score
 }
 
+// What's played in the spare bars.
+pub fn rocking_and_verses(plan: Plan) -> List<Played> {
+  rocking = Played { bar: Bar.empty(home, plan.tune.meter.beats), part: :rocking, delays: 0 }
+  var score = List.filled(plan.rocking_bars(), rocking)
+  for number in 1..=plan.verses() {
+    for index, bar in plan.tune.bars {
+      score.push(Played { bar, part: :verse(number, index), delays: 0 })
+    }
+  }
+
+  score
+}
+
 // Adds the detours that stall one ending. Each interrupts the return home of the one before it.
 fn add_detours(edit score: List<Played>, tune: Tune, stalls: [Detour], ending: Int) {
   proved require every detour in stalls { detour.ending == ending and detour.fits(tune) }
@@ -101,7 +121,7 @@ fn add_detours(edit score: List<Played>, tune: Tune, stalls: [Detour], ending: I
   claim score.size == old score.size + stalls.sum(it => it.length())
   claim score[..old score.size] == old score
   claim every played in score[old score.size..] {
-    played.part != :rocking and is_what_it_says(played, tune)
+    not played.is_spare() and is_what_it_says(played, tune)
   }
 
   claim runs_in_order(score) and is_due(score, ending)

@@ -25,7 +25,8 @@ spec fn follows(before: Played, next: Played) -> Bool {
 pub spec fn is_what_it_says(played: Played, tune: Tune) -> Bool {
   played.bar.notes.size == tune.meter.beats and match played.part {
     :rocking => played.bar.chord == home and every note in played.bar.notes { note is none }
-    :lullaby(index) => 0 <= index < tune.bars.size and played.bar == tune.bars[index]
+    :verse(_, index) | :lullaby(index) =>
+      0 <= index < tune.bars.size and played.bar == tune.bars[index]
     :detour(detour, step) =>
       detour.fits(tune) and 0 <= step < detour.length() and played.bar == detour.bars(tune)[step]
     :waiting(until) => until == tune.bars.size - 1
@@ -44,6 +45,7 @@ pub spec fn runs_in_order(score: [Played]) -> Bool {
 spec fn may_come_after(before: Part, next: Part) -> Bool {
   match next {
     :rocking => before == :rocking
+    :verse(_, _) => before is :rocking | :verse(_, _)
     :lullaby(index) | :waiting(index) => leads_to(before, index)
     :detour(detour, 0) => leads_to(before, detour.ending)
     :detour(detour, step) =>
@@ -54,7 +56,7 @@ spec fn may_come_after(before: Part, next: Part) -> Bool {
 // Whether the tune's bar of this index would be next, if nothing stalled it.
 spec fn leads_to(part: Part, index: Int) -> Bool {
   match part {
-    :rocking => index == 0
+    :rocking | :verse(_, _) => index == 0
     :lullaby(sung) => index == sung + 1
     :detour(detour, step) => index == detour.ending and step == detour.length() - 1
     :waiting(until) => index == until

@@ -36,6 +36,7 @@ fn boxes_around(score: [Played]) -> List<Text> {
   for at, played in score {
     match played.part {
       :rocking => open = ".rocking"
+      :verse(number, _) => open = ".verse[aria-label='Verse {number}']"
       :lullaby(_) => open = ".lullaby"
       :waiting(_) => if not score[at..].any(it => it.opens_detour()) { open = ".lullaby" }
       :detour(detour, step) => if step == 0 { open += " > .token-{detour.token().name}" }
@@ -115,7 +116,7 @@ test "the keyboard can play from a bar that doesn't open a detour" {
   expect tab.texts(css(".bar[aria-current] small")) == ["2"]
 }
 
-// The evenings have rocking, detours inside each other, and no detours at all.
+// The evenings have rocking, a verse, detours inside each other, and no detours at all.
 test "the arrow keys reach every bar of the diagram in turn, and stop at its ends" {
   set_time_limit(120s)
   evening =

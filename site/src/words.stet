@@ -9,6 +9,8 @@ pub table name_of(token: Token) -> Str {
   :bear  => "Bear"
 }
 
+pub fn name_of_verse(number: Int) -> Text { "Verse {number}" }
+
 pub table effect_of(token: Token) -> Str {
   :water => "a surprise chord"
   :story => "the approach again"
@@ -32,6 +34,7 @@ pub table reason_for(refusal: Refusal) -> Str {
 pub fn describe(played: Played, is_last: Bool) -> Text {
   match played.part {
     :rocking => "Rocking, with time to spare"
+    :verse(number, _) => name_of_verse(number)
     :waiting(_) => "Waiting"
     :lullaby(_) if is_last => "The home chord, at last"
     :lullaby(_) => "The lullaby, as it was written"
