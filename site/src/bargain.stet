@@ -87,6 +87,7 @@ view BedtimeSlider(plan: Plan) {
 // Adds up the bars, and offers a better bedtime if there's too little time or too much.
 view Reckoning(plan: Plan, waiting: Int) {
   (sung, spare) = (plan.tune.bars.size, plan.spare_bars())
+  (verses, rocking) = (plan.verse_bars(), plan.rocking_bars())
   stalling = plan.bedtime - sung - spare - waiting
 
   <div class="reckoning">
@@ -94,7 +95,8 @@ view Reckoning(plan: Plan, waiting: Int) {
       "{sung} bars of lullaby"
       if stalling > 0 { " + {stalling} of stalling" }
       if waiting > 0 { " + {waiting} of waiting" }
-      if spare > 0 { " + {spare} to spare, for rocking first" }
+      if verses > 0 { " + {verses} of verses" }
+      if rocking > 0 { " + {rocking} to spare, for rocking first" }
     </p>
     if plan.is_short_of_time() {
       later = search.bedtime_for_all(plan.tune, plan.tokens)

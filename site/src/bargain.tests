@@ -49,10 +49,25 @@ test "time that the tokens can't fill is sung through, until bedtime is brought 
   tab = open_tab("/")
   for token in ["water", "water", "story", "story"] { tab.click("Take a {token} token") }
   expect tab.is_disabled("Take a water token")
-  expect reckoning(tab) == "8 bars of lullaby + 6 of stalling + 8 to spare, for rocking first"
+  expect reckoning(tab) == "8 bars of lullaby + 6 of stalling + 8 of verses"
   expect tab.count(css(".verse .bar")) == 8 and tab.texts(css(".bar.last small")) == ["22"]
   tab.click("Go to bed at bar 14")
   expect tab.count(css(".rocking, .verse")) == 0 and tab.texts(css(".bar.last small")) == ["14"]
+}
+
+test "the sum counts the verses, and only the rocking is to spare" {
+  (bedtime, spare) = each(
+    ("30", "7 to spare, for rocking first"),
+    ("31", "8 of verses"),
+    ("50", "24 of verses + 3 to spare, for rocking first"),
+  )
+
+  tab = open_tab("/")
+  tab.type("Bedtime", bedtime)
+  expect reckoning(tab) == "8 bars of lullaby + 15 of stalling + {spare}"
+  expect coins(tab, "spent") == [2, 2, 1]
+  tab.click("Go to bed at bar 23")
+  expect reckoning(tab) == "8 bars of lullaby + 15 of stalling"
 }
 
 test "there are at most four tokens of a kind" {

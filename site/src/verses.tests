@@ -82,6 +82,9 @@ test "a press during a verse stalls the lullaby, and no verse" {
   expect outline(tab) == three_verses and chords_in(tab, ":is(.rocking, .verse) > .bar") == opening
   expect chords_in(tab, ".detour > .bar") == "F F G7 G7" and span(tab, ".detour") == "31-34"
   expect span(tab, ".waiting") == "39-49"
+  expect tab.texts(css(".reckoning p")).join("")
+    == "8 bars of lullaby + 4 of stalling + 11 of waiting + 24 of verses"
+      + " + 3 to spare, for rocking first"
   tab.click("Play from bar 31, F")
   expect caption(tab)[1] == "Bar 31 of 50, at 82% volume"
 }
