@@ -203,6 +203,17 @@ test "a refusal outlasts Stop and bedtime, and goes at the next playing or chang
   expect text(tab, ".handed-back") == ""
 }
 
+test "no other control is locked while the toddler's night plays" {
+  set_time_limit(120s)
+  locked = css(":disabled, [aria-disabled=true]:not(.ask), [inert]")
+  tab = open_tab("/")
+  before = tab.count(locked)
+  for label in ["Let the toddler press", "Play", "Bear"] { tab.click(label) }
+  expect tab.count(locked) == before
+  tab.click("Stop")
+  expect Speaker.hush.calls.size == 1 and tab.is_visible("Play")
+}
+
 type Change = note | token | bedtime | tempo | switch | other_tab
 
 test "any change stops the music and starts the night afresh" {

@@ -104,6 +104,19 @@ test "the recording has the tune that the diagram shows, note for note" {
   expect heard.join(" ") == "-- Ac BG e- BG Ac BG A- c- B- G- e-"
 }
 
+// The first lullaby's bars last 1.8 seconds each.
+test "the recording has the rocking with no melody, and then a whole verse" {
+  set_time_limit(120s)
+  tab = open_tab("/")
+  tab.type("Bedtime", "50")
+  sound = recording(tab)
+  heard = List.filled_by(12, bar => {
+    List.filled_by(3, beat => struck_at(sound, 1800 * bar + 600 * beat)).join("")
+  })
+
+  expect heard.join(" ") == "--- --- --- E-G A-c BGF E-- EAc A-F GFD C-- E-G"
+}
+
 test "the recording is what Play plays, with the detours or without them" {
   set_time_limit(120s)
   tab = open_tab(every_part)
