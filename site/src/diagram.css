@@ -53,14 +53,20 @@
   background: none;
 }
 
-/* The title is out of the flow, so that a long one is cut short and doesn't widen its bars. */
+/* The title is out of the flow, so that it doesn't widen its bars. It's one line high, so a name that
+   doesn't fit wraps out of sight as a whole, and leaves the icon. */
 .title {
   position: absolute;
-  inset: 3px 6px auto 7px;
+  inset: 5px 6px auto 7px;
+  display: flex;
+  flex-wrap: wrap;
+  align-content: start;
+  gap: 1em 0.3em;
+  height: 1.5em;
   overflow: hidden;
   color: var(--tint);
   font-size: 0.8rem;
-  text-overflow: ellipsis;
+  line-height: 1.15;
   white-space: nowrap;
 }
 
@@ -68,8 +74,6 @@
   left: auto;
   color: var(--moon);
 }
-
-.title b { margin-inline: 0.35em }
 
 .bar {
   display: grid;

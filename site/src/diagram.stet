@@ -136,7 +136,7 @@ view DetourBox(score: [Played], start: Int, current: Int?, on.pick: Int) {
   >
     <span class="title">
       <TokenIcon token={detour.token()}/>
-      if bars_inside > 1 { <b>{name}</b> }
+      <b>{name}</b>
       if bars_inside > 3 { <span>{words.effect_of(detour.token())}</span> }
     </span>
     for at in start..end {
@@ -153,10 +153,7 @@ view WaitingBox(score: [Played], start: Int, current: Int?, on.pick: Int) {
   if bars == 0 { return }
 
   <div class="box waiting" role="group" aria-label="Waiting" style.flex-grow={bars}>
-    <span class="title">
-      if bars != 2 { <Icon name={icons.hourglass}/> }
-      if bars > 1 { <b>"Waiting"</b> }
-    </span>
+    <span class="title"><Icon name={icons.hourglass}/><b>"Waiting"</b></span>
     for at in start..start + bars {
       <BarCard score={score} at={at} current={current} on.pick={on.pick(value)}/>
     }

@@ -1,5 +1,5 @@
 // These tests have the browser's own layout.
-import test_tabs { BrowserTab, becomes_true, css, open_tab, wait }
+import test_tabs { BoundingBox, BrowserTab, becomes_true, css, open_tab, wait }
 import ./helpers { FakeSpeaker }
 import ./speaker { Speaker }
 
@@ -81,4 +81,65 @@ test "the way to bedtime goes by the bar that's last now, and not by one that wa
   expect_hint(tab, ["Bedtime: bar 40"])
   tab.click("Bedtime: bar 40")
   expect_hint(tab, [])
+}
+
+// A title hides whatever lies outside it, so each of its parts has to be all inside or all below.
+fn expect_whole_titles(tab: BrowserTab) {
+  for part in ["svg", "b", "span"].filter(it => tab.count(css(".title > {it}")) > 0) {
+    titles = tab.bounding_boxes(css(".title:has(> {part})"))
+    for at, box in tab.bounding_boxes(css(".title > {part}")) {
+      expect holds(titles[at], box) or (part != "svg" and not titles[at].overlaps(box))
+    }
+  }
+
+  if tab.bounding_boxes(css(".lullaby > .title > b")) is [name, last_chord] {
+    expect not name.overlaps(last_chord)
+  }
+}
+
+fn holds(outer: BoundingBox, inner: BoundingBox) -> Bool {
+  inner.x >= outer.x
+    and inner.x + inner.width <= outer.x + outer.width
+    and inner.y >= outer.y
+    and inner.y + inner.height <= outer.y + outer.height
+}
+
+fn shows_name(tab: BrowserTab, box: Str) -> Bool {
+  title = "{box} > .title:first-child"
+  holds(tab.bounding_boxes(css(title))[0], tab.bounding_boxes(css("{title} > b"))[0])
+}
+
+test "no name is cut short in a crowded diagram, and those that have room are shown" {
+  set_time_limit(120s)
+  tab = on_a_phone("/")
+  tab.resize(each(1280, 390), 800)
+  tab.type("Bedtime", "50")
+  expect_whole_titles(tab)
+  for box in [".rocking", ".verse", ".lullaby", ".box.token-bear"] { expect shows_name(tab, box) }
+  expect_hint(tab, ["Bedtime: bar 50"])
+  hint = tab.bounding_box("Bedtime: bar 50")
+  expect not tab.bounding_boxes(css(".title > b")).any(name => name.overlaps(hint))
+}
+
+// It has one bar of rocking, and verses of two.
+test "a box that's too narrow for its name shows just its icon" {
+  set_time_limit(120s)
+  tab = on_a_phone("/#G:D-,C:C-~0~1~1~80~100")
+  tab.resize(each(1280, 390), 800)
+  expect_whole_titles(tab)
+  expect not shows_name(tab, ".rocking") and not shows_name(tab, "[aria-label='Verse 37']")
+}
+
+test "no name is cut short in a night that the toddler has pressed" {
+  set_time_limit(120s)
+  tab = on_a_phone("/")
+  tab.resize(each(1280, 390), 800)
+  tab.click("Let the toddler press")
+  for (bar, name) in [(8, "Water"), (11, "Bear"), (18, "Story")] {
+    tab.click(css("#bar-{bar}"))
+    tab.click(name)
+  }
+
+  expect tab.texts(css(".waiting .bar > small")).join(" ") == "8 9 12 15 16 17 18 19 21"
+  expect_whole_titles(tab)
 }
