@@ -3,14 +3,14 @@ import ./detours { Detour, Token, ways }
 import ./music { Bar, home }
 import ./night_proofs {
   adds_up, goes_on_softer, has_begun, has_same_music, is_delayed, is_free, is_place_for,
-  is_well_made, rocking_in, stops_short_of_home, sung_in_order, waiting_in, waiting_is_level,
-  waiting_is_no_music, waits_to_the_end,
+  is_well_made, spare_bars_come_first, spare_in, stops_short_of_home, sung_in_order, waiting_in,
+  waiting_is_level, waiting_is_no_music, waits_to_the_end,
 }
 import ./plan { Plan, Refusal, for_sale, is_for_sale }
 import ./score { Part, Played, add_detour, most_delays, rocking_and_verses, without_detours }
 import ./score_proofs {
-  delays_only_grow, detours_are_few, flows, is_what_it_says, lullaby_in, runs_in_order, spent_in,
-  times_heard,
+  delays_only_grow, detours_are_few, flows, has_whole_verses, is_what_it_says, lullaby_in,
+  runs_in_order, spent_in, times_heard,
 }
 import ./tune { Tune }
 
@@ -30,13 +30,14 @@ pub type Night { pub readonly bought: Plan, pub readonly score: List<Played> }
     times_heard(@score, detour) == @bought.detours.count(it => it == detour)
   }
   claim every token: Token { spent_in(@score, token) == @bought.spent(token) }
-  claim rocking_in(@score) + waiting_in(@score) == @bought.spare_bars()
+  claim spare_in(@score) + waiting_in(@score) == @bought.spare_bars()
 
 // It has the plan's rocking and verses, and waits for as long as its detours would have lasted.
 pub fn Night.new(plan: Plan) -> Night {
   claim never panics
   claim result.bought == plan.unspent() and result.bought.detours.is_empty()
   claim every at, played in result.score { played.is_spare() == (at < plan.spare_bars()) }
+  claim has_whole_verses(result.score, plan)
 
   (tune, last) = (plan.tune, plan.tune.last_index())
   waiting = at_first(Bar.empty(tune.bars[last - 1].chord, tune.meter.beats), :waiting(last))
@@ -44,10 +45,10 @@ pub fn Night.new(plan: Plan) -> Night {
   prove lullaby_in(sung) == tune.bars[..last]
   var score = rocking_and_verses(plan) + sung
   prove lullaby_in(score) == tune.bars[..last]
-  prove rocking_in(score) == plan.spare_bars() and waiting_in(score) == 0
+  prove spare_in(score) == plan.spare_bars() and waiting_in(score) == 0
   score.append(List.filled(plan.bedtime - 1 - score.size, waiting))
   prove lullaby_in(score) == tune.bars[..last]
-  prove rocking_in(score) + waiting_in(score) == plan.bedtime - tune.bars.size
+  prove spare_in(score) + waiting_in(score) == plan.bedtime - tune.bars.size
   score.push(at_first(tune.bars[last], :lullaby(last)))
   Night { bought: plan.unspent(), score }
 }
@@ -80,11 +81,15 @@ pub fn Night.press(edit self, token: Token, at: Int) -> Refusal? {
       == (old self).in_hand(kind) - (if result is none and kind == token { 1 } else { 0 })
   }
 
-  // The detour's bars come out of the waiting, and not the rocking.
-  claim rocking_in(@score) == rocking_in(old @score)
+  // The detour's bars come out of the waiting. The rocking and the verses stay just as they were.
+  claim spare_in(@score) == spare_in(old @score)
+  claim every bar, played in old @score {
+    if played.is_spare() { @score[bar] == played }
+  }
 
   detour = @choice(token, at) else return @bought.refusal(token, from: @bars_begun(at))
   place = @place_for(detour, at)
+  proof spare_bars_come_first(@score, place)
   shorter = with_less_waiting(@score, detour.length(), @bought.tune)
   @score = with_detour(shorter, detour, @bought.tune, place)
   prove waiting_in(@score) == waiting_in(old @score) - detour.length()
@@ -225,7 +230,7 @@ fn with_detour(score: [Played], detour: Detour, tune: Tune, place: Int) -> List<
   claim result[result.size - 1].delays == score[score.size - 1].delays + 1
   claim is_well_made(result, tune)
   claim lullaby_in(result) == lullaby_in(score)
-  claim rocking_in(result) == rocking_in(score) and waiting_in(result) == waiting_in(score)
+  claim spare_in(result) == spare_in(score) and waiting_in(result) == waiting_in(score)
   claim every other: Detour {
     times_heard(result, other) == times_heard(score, other) + (if other == detour { 1 } else { 0 })
   }
@@ -241,7 +246,7 @@ fn with_detour(score: [Played], detour: Detour, tune: Tune, place: Int) -> List<
   add_detour(edit start, detour, detour.bars(tune))
   rest = delayed(score[place..])
 
-  prove rocking_in(start[place..]) == 0 and waiting_in(start[place..]) == 0
+  prove spare_in(start[place..]) == 0 and waiting_in(start[place..]) == 0
   prove every played in start { is_what_it_says(played, tune) }
   proof goes_on_softer(start, rest, score, tune, detour)
   proof adds_up(start, rest)
@@ -256,6 +261,24 @@ fn delayed(bars: [Played]) -> List<Played> {
   claim has_same_music(result, bars) and waiting_in(result) == waiting_in(bars)
 
   bars.map(it => Played { ..it, delays: it.delays + 1 })
+}
+
+// A press during a verse buys what it would buy during the rocking, and puts it in the same place.
+pub proof fn spare_bars_are_alike(night: Night, token: Token, one: Int, other: Int) {
+  require 0 <= one < night.score.size and night.score[one].is_spare()
+  require 0 <= other < night.score.size and night.score[other].is_spare()
+  claim night.bars_begun(one) == 0 and night.first_free(one) == night.first_free(other)
+  claim night.choice(token, one) == night.choice(token, other)
+  claim if night.choice(token, one) is some(detour) {
+    night.place_for(detour, one) == night.place_for(detour, other)
+  }
+
+  prove night.bars_begun(one) == 0 and night.bars_begun(other) == 0
+  prove night.free_bars(one) == night.free_bars(other)
+  prove every detour: Detour {
+    night.can_buy(detour, token, one) == night.can_buy(detour, token, other)
+      and night.leaves_room(detour, one) == night.leaves_room(detour, other)
+  }
 }
 
 // This is what a listener gets from any night, however it came about.

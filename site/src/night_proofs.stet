@@ -35,15 +35,15 @@ pub spec fn is_delayed(later: [Played], earlier: [Played]) -> Bool {
   }
 }
 
-// The two have the same lullaby, rocking and detours.
+// The two have the same lullaby and detours, and as many spare bars.
 pub spec fn has_same_music(one: [Played], other: [Played]) -> Bool {
   lullaby_in(one) == lullaby_in(other)
-    and rocking_in(one) == rocking_in(other)
+    and spare_in(one) == spare_in(other)
     and (every detour: Detour { times_heard(one, detour) == times_heard(other, detour) })
     and every token: Token { spent_in(one, token) == spent_in(other, token) }
 }
 
-pub spec fn rocking_in(score: [Played]) -> Int { score.count(it => it.part == :rocking) }
+pub spec fn spare_in(score: [Played]) -> Int { score.count(it => it.is_spare()) }
 
 pub spec fn waiting_in(score: [Played]) -> Int { score.count(it => it.is_waiting()) }
 
@@ -74,6 +74,14 @@ proof fn never_goes_back(score: [Played], earlier: Int, later: Int) {
   }
 
   if earlier < later { never_goes_back(score, earlier, later - 1) }
+}
+
+// Rocking and verses never come after a bar of any other kind.
+pub proof fn spare_bars_come_first(score: [Played], at: Int) {
+  require runs_in_order(score) and 0 <= at < score.size and not score[at].is_spare()
+  claim every later in at..score.size { not score[later].is_spare() }
+
+  if at + 1 < score.size { spare_bars_come_first(score, at + 1) }
 }
 
 pub proof fn has_begun(score: [Played], at: Int) {
@@ -131,7 +139,7 @@ pub proof fn waiting_is_level(score: [Played], from: Int, to: Int) {
 
 pub proof fn adds_up(start: [Played], rest: [Played]) {
   claim lullaby_in(start + rest) == lullaby_in(start) + lullaby_in(rest)
-  claim rocking_in(start + rest) == rocking_in(start) + rocking_in(rest)
+  claim spare_in(start + rest) == spare_in(start) + spare_in(rest)
   claim waiting_in(start + rest) == waiting_in(start) + waiting_in(rest)
   claim every detour: Detour {
     times_heard(start + rest, detour) == times_heard(start, detour) + times_heard(rest, detour)

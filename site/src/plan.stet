@@ -112,12 +112,20 @@ pub fn Plan.spare_bars(self) -> Int {
 }
 
 // The spare bars hold as many whole verses as fit.
-pub fn Plan.verses(self) -> Int { @spare_bars() / @tune.bars.size }
+pub fn Plan.verses(self) -> Int {
+  claim result >= 0 and result * @tune.bars.size <= @spare_bars() < (result + 1) * @tune.bars.size
+
+  @spare_bars() / @tune.bars.size
+}
 
 pub fn Plan.verse_bars(self) -> Int { @verses() * @tune.bars.size }
 
 // The spare bars that the verses leave over.
-pub fn Plan.rocking_bars(self) -> Int { @spare_bars() - @verse_bars() }
+pub fn Plan.rocking_bars(self) -> Int {
+  claim 0 <= result < @tune.bars.size
+
+  @spare_bars() - @verse_bars()
+}
 
 pub fn Plan.spent(self, token: Token) -> Int { @detours.count(it => it.token() == token) }
 

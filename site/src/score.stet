@@ -3,8 +3,8 @@ import ./detours { Detour, Token, opening_fits }
 import ./music { Bar, home }
 import ./plan { Plan, most_tokens }
 import ./score_proofs {
-  delays_only_grow, detours_are_few, flows, is_about_to_end, is_due, is_what_it_says, lullaby_in,
-  one_more_ending, runs_in_order, spent_in, times_heard,
+  delays_only_grow, detours_are_few, flows, has_whole_verses, is_about_to_end, is_due, is_verse_at,
+  is_what_it_says, lullaby_in, one_more_ending, runs_in_order, spent_in, times_heard,
 }
 import ./tune { Tune }
 
@@ -43,6 +43,7 @@ pub fn expand(plan: Plan) -> List<Played> {
 
   // Rocking and verses take just the spare bars, which come before the lullaby starts.
   claim every at, played in result { played.is_spare() == (at < plan.spare_bars()) }
+  claim has_whole_verses(result, plan)
   claim every played in result { is_what_it_says(played, plan.tune) }
 
   // Each detour is played whole, just before the ending that it stalls.
@@ -73,10 +74,12 @@ pub fn expand(plan: Plan) -> List<Played> {
   }
 
   var score = rocking_and_verses(plan)
+  spec opening = score
   for index, bar in plan.tune.bars {
     spec done = plan.detours.filter(it => it.ending < index)
 
     invariant score.size == plan.spare_bars() + index + done.sum(it => it.length())
+    invariant score[..plan.spare_bars()] == opening
     invariant index == 0 or score[score.size - 1].part == :lullaby(index - 1)
     invariant index == 0 or score[score.size - 1].bar == plan.tune.bars[index - 1]
     invariant lullaby_in(score) == plan.tune.bars[..index]
@@ -102,12 +105,33 @@ pub fn expand(plan: Plan) -> List<Played> {
 
 // What's played in the spare bars.
 pub fn rocking_and_verses(plan: Plan) -> List<Played> {
+  claim never panics
+  claim result.size == plan.spare_bars() and has_whole_verses(result, plan)
+  claim every played in result {
+    played.is_spare() and played.delays == 0 and is_what_it_says(played, plan.tune)
+  }
+
+  claim runs_in_order(result)
+
   rocking = Played { bar: Bar.empty(home, plan.tune.meter.beats), part: :rocking, delays: 0 }
   var score = List.filled(plan.rocking_bars(), rocking)
+  bars = plan.tune.bars
   for number in 1..=plan.verses() {
-    for index, bar in plan.tune.bars {
-      score.push(Played { bar, part: :verse(number, index), delays: 0 })
+    invariant score.size == plan.rocking_bars() + (number - 1) * bars.size
+    invariant every at, played in score { (played.part == :rocking) == (at < plan.rocking_bars()) }
+    invariant every played in score {
+      played.is_spare() and played.delays == 0 and is_what_it_says(played, plan.tune)
     }
+
+    invariant every sung in 1..number {
+      is_verse_at(score, plan.rocking_bars() + (sung - 1) * bars.size, plan.tune, sung)
+    }
+
+    score.append(List.filled_by(bars.size, index => Played {
+      bar: bars[index],
+      part: :verse(number, index),
+      delays: 0,
+    }))
   }
 
   score

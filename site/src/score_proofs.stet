@@ -35,6 +35,25 @@ pub spec fn is_what_it_says(played: Played, tune: Tune) -> Bool {
   }
 }
 
+// The score begins with less rocking than the tune is long, and then verses take all the other
+// spare bars. Each is the whole tune, note for note and at full volume.
+pub spec fn has_whole_verses(score: [Played], plan: Plan) -> Bool {
+  (rocking, length) = (plan.rocking_bars(), plan.tune.bars.size)
+  0 <= rocking < length
+    and rocking + plan.verses() * length == plan.spare_bars() <= score.size
+    and (every at in 0..rocking { score[at].part == :rocking })
+    and every number in 1..=plan.verses() {
+      is_verse_at(score, rocking + (number - 1) * length, plan.tune, number)
+    }
+}
+
+pub spec fn is_verse_at(score: [Played], start: Int, tune: Tune, number: Int) -> Bool {
+  0 <= start <= score.size - tune.bars.size and every index, bar in tune.bars {
+    played = score[start + index]
+    played.bar == bar and played.part == :verse(number, index) and played.delays == 0
+  }
+}
+
 pub spec fn runs_in_order(score: [Played]) -> Bool {
   (score.is_empty() or may_come_after(:rocking, score[0].part))
     and every i in 1..score.size { may_come_after(score[i - 1].part, score[i].part) }
