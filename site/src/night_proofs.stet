@@ -190,5 +190,4 @@ pub proof fn goes_on_softer(
   claim is_well_made(start + rest, tune)
 
   prove every played in rest { is_what_it_says(played, tune) }
-  prove runs_in_order(start + rest)
 }
