@@ -83,7 +83,8 @@ then starts with no detours, and the buttons Water, Story and Bear buy them whil
 - **Nesting.** Each detour stops one step from home, so the next can stall it in turn. The diagram
   draws that one inside it. No ending is stalled twice in the same way.
 - **A box's name** in the diagram is shown whole, or else just its icon is. What a detour does, as in
-  "a surprise chord", is likewise whole or left out.
+  "a surprise chord", is likewise whole or left out. As the diagram scrolls, a name can still slide past
+  its edge, or under the button that names bedtime.
 - **Limits.** A tune is in C, has 2 to 32 bars with one chord in each, and ends on C. There are up to
   four tokens of each kind. Bedtime is at most bar 80, and a tune that outgrows it pushes it later.
 - **Any change stops the music,** so that what's heard is always what's shown. A toddler's press
@@ -112,10 +113,14 @@ off, these hold for every tune, set of tokens and bedtime, whatever the search p
 are in score.stet and plan.stet.
 
 - The score has exactly as many bars as bedtime, and the last is the tune's own, on the home chord.
-- Taking out the detours and the rocking leaves the original bars, in order and at full volume.
+- Taking out the detours, the verses and the rocking leaves the original bars, in order and at full
+  volume.
 - Each of the plan's detours is played once and whole, with its own bars. It comes just before the
   ending that it stalls, with at most that ending's other detours in between.
-- Rocking comes only before the lullaby, on the home chord and with no melody.
+- Rocking and verses take just the spare bars, all before the lullaby, so they move no detour.
+- The rocking comes first, on the home chord and with no melody, and is shorter than the tune.
+- Verses take all the other spare bars. Each is the whole tune, note for note and at full volume, with
+  nothing in between, and they're numbered from 1.
 - Each detour's opening chord fits the bar that really comes before it, and is never the home chord.
 - Every token is either heard as a detour of its kind or handed back. One is handed back only if
   each detour that it could buy doesn't fit, is already used, or is longer than the time that's left.
@@ -129,9 +134,11 @@ any bars and in any order.
 - The score has exactly as many bars as bedtime, and the last is the tune's own, on the home chord.
 - A press changes neither the bar that it counts as made in, nor any before that. Which bar that is,
   and that the sound then follows the score, are only tested.
-- Taking out the detours, the waiting and the rocking leaves the original bars. The rocking is as with
-  the switch off. Waiting has the chord of the tune's last bar but one and no melody, and only detours
-  come between it and the last bar.
+- Taking out the detours, the waiting, the verses and the rocking leaves the original bars. Waiting has
+  the chord of the tune's last bar but one and no melody, and only detours come between it and the
+  last bar.
+- The rocking and the verses are as with the switch off, and no press changes or moves them. A press
+  buys the same detour, in the same place, whichever of their bars it's made in.
 - Each detour fits the bar that really comes before it, is played once and whole, and costs one token
   of the kind that was pressed. The volume drops wherever one begins, and changes nowhere else.
 - A press buys just the detour that's described above, and puts it where that says. It's refused only
@@ -167,12 +174,13 @@ score or a night, and spending a token that's in hand, are proved not to.
 - Everything on the page, including the words for a reason, the editor, Undo, saving and links. The
   diagram is read back and compared with the score on generated tunes. On fixed ones, the speaker is
   given that score, and the download has the diagram's melody and the same samples as Play.
+- That no box's name is cut short, which is measured in Chromium at 1280 and 390 wide.
 - That the page makes a sound. site/test/sound.mjs plays the built site in Chromium, and records what
   reaches the loudspeaker. That has to match the download, stop at Stop, and never be two playings at
   once.
-- That the music goes on through a press. night.mjs and presses.mjs press while it plays, also before
-  the sound has begun, on a bar line, on a busy page and in the longest night. What's recorded has to
-  match the download made afterwards, sample for sample.
+- That the music goes on through a press. night.mjs, verses.mjs and presses.mjs press while it plays,
+  also in a verse, before the sound has begun, on a bar line, on a busy page and in the longest night.
+  What's recorded has to match the download made afterwards, sample for sample.
 - When a night is kept or starts afresh, handing tokens back at the last bar, and the layout on a phone.
 - That a pause stops it for good. interruption.mjs, pauses.mjs and presses.mjs suspend each kind
   of sound, resume it, and have to record silence. No real phone has been tried. The page tests use a
