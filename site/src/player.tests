@@ -158,7 +158,7 @@ test "the bar that's named is the diagram's, wherever the playing began" {
   (link, hides_detours, pressed, named) = each(
     ("/", false, "Play from bar 11, G7", 12),
     ("/", true, "Play from bar 7, G7", 8),
-    ("/#G:D--,C:C--~0~0~0~9~100", false, "Play from bar 4, C", 5),
+    ("/#G:D--,C:C--~0~0~0~9~100", false, "Play from bar 4, G", 5),
   )
 
   tab = open_tab(link)
