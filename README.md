@@ -108,61 +108,66 @@ then starts with no detours, and the buttons Water, Story and Bear buy them whil
 
 ## What's proved
 
-**The score** is the list of bars that the diagram and the sound are made from. With the switch
-off, these hold for every tune, set of tokens and bedtime, whatever the search proposes. The claims
-are in score.stet and plan.stet.
+**The score** is the list of bars that the diagram and the sound are made from. The proofs stop at
+the score and its notes. That the page shows and plays them, and keeps the two in step, is only tested.
 
-- The score has exactly as many bars as bedtime, and the last is the tune's own, on the home chord.
-- Taking out the detours, the verses and the rocking leaves the original bars, in order and at full
+**Every score** keeps these rules, for any tune, tokens and bedtime, and whatever the toddler presses.
+The claims are in plan.stet, score.stet and night.stet.
+
+- It has exactly as many bars as bedtime, and the last is the tune's own, on the home chord.
+- Taking out the detours, waiting, verses and rocking leaves the original bars, in order and at full
   volume.
-- Each of the plan's detours is played once and whole, with its own bars. It comes just before the
-  ending that it stalls, with at most that ending's other detours in between.
+- Each detour costs one token of its kind, and is played once and whole. It comes before the ending
+  that it stalls, with only other detours or waiting in between.
+- Each detour's opening chord fits the bar that really comes before it, and is never the home chord.
 - Rocking and verses take just the spare bars, all before the lullaby, so they move no detour.
 - The rocking comes first, on the home chord and with no melody, and is shorter than the tune.
 - Verses take all the other spare bars. Each is the whole tune, note for note and at full volume, with
   nothing in between, and they're numbered from 1.
-- Each detour's opening chord fits the bar that really comes before it, and is never the home chord.
-- Every token is either heard as a detour of its kind or handed back. One is handed back only if
-  each detour that it could buy doesn't fit, is already used, or is longer than the time that's left.
-  The reason that's worked out for it is true.
-- The volume starts at 100%. It drops by at least a tenth wherever a detour begins, up to the
-  twelfth, and changes nowhere else. It's never below 10%.
+- The volume starts at 100%. It drops by at least a tenth wherever a detour begins, and changes
+  nowhere else. It's never below 10%.
 
-**A night in which the toddler presses** has its claims in night.stet. They hold after any presses, in
-any bars and in any order.
+**With "Let the toddler press" off,** every token is either heard as a detour or handed back, with a
+true reason. One is handed back only if each detour that it could buy doesn't fit, is already used, or
+is longer than the time that the chosen detours leave. That no other choice would have spent more
+tokens is only tested.
 
-- The score has exactly as many bars as bedtime, and the last is the tune's own, on the home chord.
-- A press changes neither the bar that it counts as made in, nor any before that. Which bar that is,
-  and that the sound then follows the score, are only tested.
-- Taking out the detours, the waiting, the verses and the rocking leaves the original bars. Waiting has
-  the chord of the tune's last bar but one and no melody, and only detours come between it and the
-  last bar.
-- The rocking and the verses are as with the switch off, and no press changes or moves them. A press
-  buys the same detour, in the same place, whichever of their bars it's made in.
-- Each detour fits the bar that really comes before it, is played once and whole, and costs one token
-  of the kind that was pressed. The volume drops wherever one begins, and changes nowhere else.
-- A press buys just the detour that's described above, and puts it where that says. It's refused only
-  if there's none. The night is then unchanged, and the reason that's worked out is true.
+**With "Let the toddler press" on,** these hold after any presses, in any bars and in any order.
 
-**The musical judgments** are exactly those that are described above: which notes a chord holds,
-which bars are endings, which chords can follow which, which detours are on offer and where they
-fit, and the notes that each plays. Setting a note, a chord or the meter, or adding or removing a
-bar, changes only what it should. The claims are in music.stet, endings.stet, detours.stet and
-tune.stet.
+- A press changes neither the bar that it counts as made in, nor any before that. Picking that bar
+  is only tested.
+- A press buys the detour that "When the toddler presses" describes, and puts it where that says. It's
+  refused only if there's none. The night is then unchanged, and the reason is true. Which bars are
+  free is proved, but counting them, on which the choice and the refusal depend, is only tested.
+- Waiting has the chord of the tune's last bar but one, and no melody. Only detours come between it
+  and the last bar.
+- The rocking and the verses are the same as with the switch off, and no press changes or moves them.
+  A press buys the same detour, in the same place, whichever of their bars it's made in.
 
-**A change of beats** drops exactly as many notes as are counted for the question. If that's none,
-every note stays where it was. The claims are in tune.stet. That the page asks first is only tested.
+**The musical rules** are just as "Where the brief is silent" and the table of tokens give them: which
+bars are endings, which chords can follow which, which detours fit where, and the notes that each
+plays. A chord holds just the melody notes that a musician would spell it with. The claims are in
+music.stet, endings.stet and detours.stet.
 
-**The notes** that are made from a score have their claims in arrangement.stet.
+**Edits** have their claims in tune.stet.
+
+- Setting a note or a chord, or adding an empty bar, leaves the rest of the tune as it was.
+- Removing the last bar gives the one before it the home chord, and changes nothing else.
+- A change of beats drops exactly as many notes as are counted for its question, and the others stay
+  where they were. That the page asks first is only tested.
+
+**The notes** that are made from a score have their claims in arrangement.stet. A music box plays the
+melody, and a harp the chords.
 
 - Every bar is sounded, and each note is struck within its own bar, at any tempo that can be set.
 - The music box plays just the bar's melody, on its beats. The harp plays only notes of the bar's
-  chord, with the root on the first beat.
+  chord, with the root on the first beat. That each note is in the right octave, and that the harp
+  has the right flats, are only tested.
 - Every note of both instruments is scaled by its bar's volume, and never down to nothing. Of two
-  that are struck equally hard, the one after more delays is weaker.
+  that are struck equally hard, the one after more detours is weaker.
 
-The proofs stop at those notes. They say nothing of a call that panics, but turning a plan into a
-score or a night, and spending a token that's in hand, are proved not to.
+A proof says nothing of a step that stops with an error. Laying out the chosen detours as a score,
+starting the toddler's night and spending a token that's in hand are proved never to do that.
 
 ## What's only tested
 
