@@ -19,7 +19,7 @@ export async function until(what, isTrue) {
 }
 
 // `setup` runs in the page before its own script does, and `files` are served beside the site's.
-export async function openPage(address, { setup, files }) {
+export async function openPage(address, { setup = () => {}, files = {} } = {}) {
   const folder = mkdtempSync(join(tmpdir(), "lullaby-"))
   const chromium = startChromium(folder)
   const exited = once(chromium, "exit")
@@ -42,6 +42,8 @@ export async function openPage(address, { setup, files }) {
 
   return {
     run,
+    origin: new URL(url).origin,
+    devtools: (method, params) => send(method, params, sessionId),
     async press(label) {
       const button = `[...document.querySelectorAll("button")]
         .find(it => (it.ariaLabel ?? it.textContent) == ${JSON.stringify(label)})`

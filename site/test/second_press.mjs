@@ -1,0 +1,35 @@
+#!/usr/bin/env node
+// Presses one place on the screen several times, and reads what each press saved.
+import assert from "node:assert/strict"
+import { checkAll, firstLullaby, hole, labeled, openScreen } from "./support/screen.mjs"
+
+const page = await openScreen()
+const { pressRepeatedly, scrollTo, startAfresh } = page
+
+const saved = (tune, tokens = "2~2~1") => `${tune}~${tokens}~22~100`
+
+const withBar4 = notes => saved(firstLullaby.replace("C:E--", `C:${notes}`))
+
+async function togglesNotes(top) {
+  await startAfresh(1280)
+  await scrollTo(top)
+  assert.deepEqual(await pressRepeatedly(hole(4, 1, "e"), 2), ["---", "E--"].map(withBar4))
+  assert.deepEqual(await pressRepeatedly(hole(4, 2, "g"), 2), ["EG-", "E--"].map(withBar4))
+}
+
+await checkAll(page, {
+  "a spot, with the page scrolled down": () => togglesNotes(500),
+  "a spot, with the page scrolled to its end": () => togglesNotes(9999),
+  async "Remove the last bar"() {
+    await startAfresh(390)
+    await scrollTo(700)
+    const saves = await pressRepeatedly(labeled("Remove the last bar"), 2)
+    assert.equal(saves[1], saved("C:E-G,F:A-c,G7:BGF,C:E--,Am:EAc,C:A-F"))
+  },
+  async "Give a story token"() {
+    await startAfresh(390)
+    await scrollTo(300)
+    const saves = await pressRepeatedly(labeled("Give a story token"), 3)
+    assert.equal(saves[2], saved(firstLullaby, "2~4~1"))
+  },
+})
