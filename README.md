@@ -89,6 +89,10 @@ then starts with no detours, and the buttons Water, Story and Bear buy them whil
   four tokens of each kind. Bedtime is at most bar 80, and a tune that outgrows it pushes it later.
 - **Any change stops the music,** so that what's heard is always what's shown. A toddler's press
   doesn't, since it changes only bars that haven't begun.
+- **The control that was used stays where it is on the screen,** unless it goes away, as a bedtime
+  offer does. The page scrolls to make up for whatever grows or shrinks. If it can't scroll that far,
+  it leaves blank space at its top or its end, until that's scrolled out of sight. A bar that's pressed
+  in the diagram stays put until the music goes on to the next.
 - **While the last bar is out of sight,** or partly so, a button at the diagram's right edge names it
   and scrolls to it. The diagram then stays there for a few seconds before it follows the music again.
 - **If the device pauses the sound,** as a phone may for a call, the lullaby or Listen stops, as it
@@ -212,6 +216,7 @@ It's all in site/src.
 | The sound | arrangement, synth, wav, bar_queue and speaker |
 | The state | evening, state and player |
 | The views | app, bargain, tonight, buttons, diagram, nursery, toddler, editor, roll, findings, question and sharing |
+| The screen | sight, scrolling and steady |
 
 It uses Stet's look, icons, menus, dialog, toasts, shortcuts, list_keys and extra/undo. It leaves out
 extra/tree_view, which draws rows to open and close, because the diagram has to show time from left

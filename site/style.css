@@ -26,6 +26,9 @@
 .token-story { --tint: #f7a3cd }
 .token-bear { --tint: #f5ab6b }
 
+/* In a tall window, a scroll bar that came and went would move everything sideways. */
+html { overflow-y: scroll }
+
 main {
   display: grid;
   grid-template-columns: minmax(0, 1fr);
@@ -74,3 +77,6 @@ h2 {
   align-items: center;
   gap: 0.5rem 1rem;
 }
+
+/* At the bottom, a toast would cover the button that brought it up. */
+.toasts { --toasts-inset: 1rem 1rem auto auto }

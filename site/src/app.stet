@@ -35,6 +35,8 @@ fn press(event: KeyEvent) {
   }
 }
 
+task keep_controls_in_place { Sight.keep_controls_in_place() }
+
 view Page() {
   <main class="dark" on.keydown={press(event)}>
     <header>

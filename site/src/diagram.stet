@@ -11,6 +11,9 @@ import ./words
 
 // `current` is the bar that's being heard, and `on.pick` is told of one that's pressed.
 pub view Diagram(score: [Played], current: Int?, on.pick: Int) {
+  // A bar that has just been pressed stays under the finger, until the music goes on to the next.
+  var pressed: Int? = none
+
   // The next bar mustn't snatch the view away from someone who asked to see bedtime.
   action linger() {
     restart if running
@@ -21,8 +24,9 @@ pub view Diagram(score: [Played], current: Int?, on.pick: Int) {
   task follow_the_music {
     restart on current
 
+    just_pressed = @pressed.take()
     at = current else return linger.stop()
-    if not linger.running { scrolling.center("diagram", "bar-{at}") }
+    if not linger.running and just_pressed != at { scrolling.center("diagram", "bar-{at}") }
   }
 
   task watch_for_bedtime {
@@ -37,8 +41,13 @@ pub view Diagram(score: [Played], current: Int?, on.pick: Int) {
     if current is not none { linger() }
   }
 
+  fn pick(at: Int) {
+    @pressed = at
+    on.pick(at)
+  }
+
   <div class="frame">
-    <Boxes score={score} current={current} on.pick={on.pick(value)}/>
+    <Boxes score={score} current={current} on.pick={pick(value)}/>
     if not sight.is_in_sight {
       <button class="plain to-bedtime" on.click={show_bedtime()}>
         "Bedtime: bar {score.size}"<Icon name={icons.chevron_right}/>

@@ -11,6 +11,10 @@
 
 .tools select { width: auto }
 
+/* These have room for their longest words, so that no button moves when the words change. */
+.listen { min-width: 7.25em }
+.length { min-width: 4em; text-align: center }
+
 .hint {
   max-width: none;
   color: var(--muted-foreground);

@@ -60,7 +60,7 @@ view History() {
 view ListenButton() {
   is_listening = player.rehearsed_bar is not none
 
-  <button on.click={if is_listening { player.stop() } else { player.rehearse() }}>
+  <button class="listen" on.click={if is_listening { player.stop() } else { player.rehearse() }}>
     if is_listening {
       <Icon name={icons.square}/>"Enough"
     } else {
@@ -98,7 +98,7 @@ view Shape(tune: Tune) {
     >
       <Icon name={icons.minus}/>
     </button>
-    <span>"{tune.bars.size} bars"</span>
+    <span class="length">"{tune.bars.size} bars"</span>
     <button
       class="icon ghost"
       aria-label="Add a bar"

@@ -89,6 +89,8 @@ pub data FakeSight {}
 
 pub FakeSight is Sight {
   fn watch(self, _frame_id: Str, _element_id: Str) {}
+
+  fn keep_controls_in_place(self) {}
 }
 
 pub fn hole(bar: Int, beat: Int, pitch: Pitch) -> Text {

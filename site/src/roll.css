@@ -38,10 +38,12 @@
 
 .ending { --tint: var(--moon) }
 
+/* A bar mustn't grow wider when it becomes an ending. */
 .number {
+  contain: inline-size;
   display: flex;
   align-items: center;
-  gap: 0.5rem;
+  gap: 0.4rem;
   min-width: 4.8rem;
   height: var(--top);
   padding-inline: 3px;

@@ -1,10 +1,14 @@
-// Tells whether an element has been scrolled out of its frame. It's a port, since every test that
-// opened the page would otherwise need a browser with a layout.
+// What depends on where things are on the screen. It's a port, since every test that opened the
+// page would otherwise need a browser with a layout.
 import browser
+import ./steady
 
 pub port Sight {
   // Keeps `is_in_sight` up to date, for as long as the task that calls this lasts.
   watch(frame_id: Str, element_id: Str)
+
+  // Keeps the control that was last used where it is on the screen, for just as long.
+  keep_controls_in_place()
 }
 
 pub var is_in_sight = true
@@ -16,6 +20,8 @@ pub data BrowserSight {}
 
 pub BrowserSight is Sight {
   fn watch(self, frame_id: Str, element_id: Str) { observe(frame_id, element_id) }
+
+  fn keep_controls_in_place(self) { steady.keep_controls_in_place() }
 }
 
 fn observe(frame_id: Str, element_id: Str) {

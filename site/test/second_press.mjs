@@ -1,6 +1,8 @@
 #!/usr/bin/env node
 // Presses one place on the screen several times, and reads what each press saved.
 import assert from "node:assert/strict"
+import { setTimeout as sleep } from "node:timers/promises"
+import { until } from "./support/chromium.mjs"
 import { checkAll, firstLullaby, hole, labeled, openScreen } from "./support/screen.mjs"
 
 const page = await openScreen()
@@ -23,7 +25,7 @@ async function addsBars(width, top) {
   const withBars = added => saved(firstLullaby + ",C:---".repeat(Math.min(added, 24)))
   const saves = await pressRepeatedly(labeled("Add a bar"), 25)
   assert.deepEqual(saves, saves.map((_, press) => withBars(press + 1)))
-  assert.equal(await run(`document.querySelector(".bedtime b").textContent`), "Bedtime is bar 32")
+  assert.equal(await run(`document.querySelector(".bargain .bedtime b").textContent`), "Bedtime is bar 32")
   const edgeOf = selector => run(`document.querySelector("${selector}").getBoundingClientRect().right`)
   const hidden = (await edgeOf(".measure:last-child")) - (await edgeOf(".roll"))
   assert.ok(hidden < 1, "the strip didn't slide to the new bar")
@@ -43,6 +45,39 @@ await checkAll(page, {
     await scrollTo(300)
     const saves = await pressRepeatedly(labeled("Give a story token"), 3)
     assert.equal(saves[2], saved(firstLullaby, "2~4~1"))
+  },
+  async "Remove the last bar, with no page above to scroll away"() {
+    await startAfresh(1280, { evening: saved("C:E-G,Am:EAc,G:GFD,C:C--", "1~1~1") })
+    const saves = await pressRepeatedly(labeled("Remove the last bar"), 2)
+    assert.equal(saves[1], saved("C:E-G,C:EAc", "1~1~1"))
+
+    // The room that this took is given back once it's off the screen, and nothing moves.
+    const topOfMain = () => run(`document.querySelector("main").getBoundingClientRect().y`)
+    const room = await topOfMain()
+    assert.ok(room > 30)
+    await scrollTo(200)
+    assert.ok(Math.abs((await topOfMain()) - (room - 200)) < 1)
+    await scrollTo(0)
+    assert.equal(await topOfMain(), 0)
+  },
+  async "a spot, while Listen slides the strip"() {
+    await startAfresh(390)
+    await page.press("Listen")
+    await scrollTo(1300)
+    const slid = () => run(`document.querySelector(".roll").scrollLeft`)
+    await until("the strip to slide", async () => (await slid()) > 0)
+    await page.call(spot => document.querySelector(spot).click(), hole(2, 2, "g"))
+    await page.settle()
+    const pressed = await slid()
+    await sleep(700)
+    assert.equal(await slid(), pressed)
+  },
+  async "a scroll isn't undone by a change that moves nothing"() {
+    await startAfresh(390)
+    await pressRepeatedly(".play", 1)
+    await run(`scrollTo(0, 600); document.querySelector("h1").firstChild.data += "!"`)
+    await page.settle()
+    assert.equal(await run("scrollY"), 600)
   },
   "Add a bar, on a phone": () => addsBars(390, 800),
   "Add a bar, with the page not scrolled": () => addsBars(1280, 0),

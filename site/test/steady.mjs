@@ -29,7 +29,7 @@ function addSteps() {
 
   // Scrolls the control to the very top or bottom of the screen, as far as the page allows, or to
   // somewhere between. Gives none if there's no such control to use just now.
-  window.aim = (name, which, height) => {
+  window.aim = async (name, which, height) => {
     const matches = crowds.includes(name) ? all(name) : others().filter(it => nameOf(it) == name)
     control = pickFrom(matches.filter(it => !it.disabled), which)
     if (!control) return null
@@ -37,8 +37,10 @@ function addSteps() {
     // The music moves these two frames by itself.
     const frame = control.closest(".roll, .diagram")
     if (frame) all("button").find(it => ["Stop", "Enough"].includes(it.textContent))?.click()
+    await new Promise(requestAnimationFrame)
     control.scrollIntoView({ block: "center", inline: "center", behavior: "instant" })
     frame?.scrollBy({ left: (which * 100 % 1 - 0.5) * 150, behavior: "instant" })
+    control.scrollIntoView({ block: "nearest", inline: "nearest", behavior: "instant" })
     const box = control.getBoundingClientRect()
     scrollBy(0, box.y - Math.min(Math.max(2 * height - 0.5, 0), 1) * (innerHeight - box.height - 1))
     return control.matches("select, .beat") ? "key" : "press"
@@ -59,7 +61,8 @@ function addSteps() {
 
     // An open menu has a clear veil, on which a press closes it just as one on its button would.
     if (control.ariaExpanded == "true") return null
-    return control.contains(document.elementFromPoint(place.x, place.y)) ? null : "it's covered"
+    const found = document.elementFromPoint(place.x, place.y)
+    return control.contains(found) ? null : `it's under ${found?.cloneNode().outerHTML}`
   }
 
   window.agree = () => document.querySelector("dialog[open] .primary")?.click()
