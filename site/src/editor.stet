@@ -5,6 +5,7 @@ import ./findings { Findings }
 import ./harmony { harmonize }
 import ./player
 import ./roll { Roll }
+import ./scrolling
 import ./songbook { Song }
 import ./state
 import ./tune { Meter, Tune, fewest_bars, most_bars }
@@ -110,9 +111,11 @@ view Shape(tune: Tune) {
   </div>
 }
 
-fn add_bar() {
+action add_bar() {
+  restart if running
+
   state.change_tune(it => it.add_bar())
-  Window.scroll_into_view(
-    "beat-{state.evening.tune.last_index()}-{state.evening.tune.meter.beats - 1}"
-  )
+  await next_draw()
+  tune = state.evening.tune
+  scrolling.center("roll", "beat-{tune.last_index()}-{tune.meter.beats - 1}")
 }
