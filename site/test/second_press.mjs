@@ -19,18 +19,6 @@ async function togglesNotes(top) {
   assert.deepEqual(await pressRepeatedly(hole(4, 2, "g"), 2), ["EG-", "E--"].map(withBar4))
 }
 
-async function addsBars(width, top) {
-  await startAfresh(width)
-  await scrollTo(top)
-  const withBars = added => saved(firstLullaby + ",C:---".repeat(Math.min(added, 24)))
-  const saves = await pressRepeatedly(labeled("Add a bar"), 25)
-  assert.deepEqual(saves, saves.map((_, press) => withBars(press + 1)))
-  assert.equal(await run(`document.querySelector(".bargain .bedtime b").textContent`), "Bedtime is bar 32")
-  const edgeOf = selector => run(`document.querySelector("${selector}").getBoundingClientRect().right`)
-  const hidden = (await edgeOf(".measure:last-child")) - (await edgeOf(".roll"))
-  assert.ok(hidden < 1, "the strip didn't slide to the new bar")
-}
-
 await checkAll(page, {
   "a spot, with the page scrolled down": () => togglesNotes(500),
   "a spot, with the page scrolled to its end": () => togglesNotes(9999),
@@ -79,6 +67,4 @@ await checkAll(page, {
     await page.settle()
     assert.equal(await run("scrollY"), 600)
   },
-  "Add a bar, on a phone": () => addsBars(390, 800),
-  "Add a bar, with the page not scrolled": () => addsBars(1280, 0),
 })

@@ -1,13 +1,12 @@
-#!/usr/bin/env node
 // Whichever control is used, and however the page is scrolled, it's afterwards where it was, with
 // nothing over it. The controls are read from the page, so one that's added later is tried too.
 import assert from "node:assert/strict"
-import { checkAll, firstLullaby, openScreen } from "./support/screen.mjs"
+import { openScreen } from "./screen.mjs"
 
-const page = await openScreen()
+export const page = await openScreen()
 const { call, devtools, pressAt, run, settle, startAfresh } = page
 
-// The same numbers come on every run, from 0 up to 1.
+// The numbers are from 0 up to 1, and are the same on every run unless a script is given a seed.
 let seed = Number(process.argv[2] ?? 1)
 const draw = () => (seed = seed * 48271 % 2147483647) / 2147483647
 
@@ -96,7 +95,7 @@ async function use(name) {
   }
 }
 
-async function useEveryControl(width, evening, setup = "") {
+export async function useEveryControl(width, evening, setup = "") {
   await startAfresh(width, { evening })
   await run(`${setup}; (${addSteps})()`)
   const names = (await run("listControls()")).map(name => [draw(), name]).sort((a, b) => a[0] - b[0])
@@ -111,24 +110,5 @@ async function useEveryControl(width, evening, setup = "") {
   assert.ok(!faults.some(Boolean), `\n  ${faults.filter(Boolean).join("\n  ")}`)
 }
 
-// Every other bar is an ending, and most have numbers of two digits.
-const manyEndings = `${"G:D-,C:C-,".repeat(7)}F:A-,C:C-~3~3~3~40~100`
-
 // All its detours are at one ending, so an edit there changes the diagram's height the most.
-const deepest = "C:E-G,Am:EAc,Dm:A-F,G:GFD,C:---~4~4~3~36~100"
-
-const nineBars = `${firstLullaby},C:---~2~2~1~20~100`
-
-const handOver = `document.querySelectorAll("[role=switch]")[1].click()`
-
-// Playing then brings up a warning, a moment after the press.
-const takeSoundAway = "delete window.AudioContext"
-
-await checkAll(page, {
-  "the first lullaby at 1280": () => useEveryControl(1280),
-  "the first lullaby at 390": () => useEveryControl(390),
-  "deep detours at 1280": () => useEveryControl(1280, deepest),
-  "many endings at 390": () => useEveryControl(390, manyEndings),
-  "a toddler's night at 320": () => useEveryControl(320, deepest, handOver),
-  "no sound at 700": () => useEveryControl(700, nineBars, takeSoundAway),
-})
+export const deepest = "C:E-G,Am:EAc,Dm:A-F,G:GFD,C:---~4~4~3~36~100"
