@@ -1,7 +1,8 @@
 // Keeps the control that was last used at its height on the screen, so that a second press finds it
-// again. A change may make any part of the page taller or shorter, and the page is scrolled to
-// match.
+// again. When a change makes some part of the page taller or shorter, the page scrolls to match.
 import browser
+
+const controls = "button, input, select, label, [role=slider]"
 
 // `height` is how far down the screen the control's middle belongs.
 data Hold { control: Element, height: F64, layout: Layout }
@@ -31,14 +32,22 @@ pub fn keep_controls_in_place() {
   window.on_scrollend(_ => if @room_above > 0.0 or @room_below > 0.0 { scroll_page_by(0.0) })
 }
 
-// A menu or a question is about to go, so the control that opened it stays held.
+// A bedtime offer is about to go, so its row is held instead. A menu or a question goes too, so the
+// control that opened it stays held.
 fn take_hold(event: Event) {
-  control = around(event, "button, input, select, label, [role=slider]") else return
+  control = around(event, ".reckoning") else around(event, controls) else return
   if around(event, "dialog, [popover]") is not none { return }
   box = control.get_bounding_client_rect()
-  is_on_screen = box.bottom > 0.0 and box.top < F64(window.inner_height)
-  held = Hold { control, height: height_of(control), layout: layout_of(control) }
-  @hold = if is_on_screen { some(held) } else { none }
+  if box.bottom <= 0.0 or box.top >= F64(window.inner_height) { return let_go() }
+  @hold = Hold { control, height: height_of(control), layout: layout_of(control) }
+
+  // The browser would otherwise scroll too, to keep something of its own choosing in place.
+  document.body.style.set_property("overflow-anchor", "none")
+}
+
+fn let_go() {
+  @hold = none
+  document.body.style.set_property("overflow-anchor", "auto")
 }
 
 // The strip and the diagram slide sideways to follow the music, and may be on their way.
@@ -65,14 +74,15 @@ fn layout_of(control: Element) -> Layout {
 // How far the held control is below its place, unless that's too little to scroll by.
 fn drift() -> F64? {
   held = try @hold
-  if not held.control.is_connected { return none }
   distance = height_of(held.control) - held.height
   if distance.abs() < 1.0 { none } else { some(distance) }
 }
 
-// If the layout is the same, any drift is from a scroll that the page has yet to hear of.
 fn put_back() {
   held = @hold else return
+  if not held.control.is_connected { return let_go() }
+
+  // If the layout is the same, any drift is from a scroll that the page has yet to hear of.
   layout = layout_of(held.control)
   if layout == held.layout { return }
   @hold = Hold { ..held, layout }
@@ -81,7 +91,7 @@ fn put_back() {
 
 // What a change moves is put back at once, so this was the person's own doing.
 fn let_go_if_moved() {
-  if drift() is not none { @hold = none }
+  if drift() is not none { let_go() }
 }
 
 // Makes just the room that this takes, and gives back any that's no longer on the screen.

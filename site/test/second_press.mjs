@@ -48,6 +48,12 @@ await checkAll(page, {
     await scrollTo(0)
     assert.equal(await topOfMain(), 0)
   },
+  async "a bedtime offer, which leaves nothing else under the finger"() {
+    await startAfresh(390, { evening: `${firstLullaby}~2~2~1~8~100` })
+    await scrollTo(500)
+    const saves = await pressRepeatedly(".reckoning button", 2)
+    assert.deepEqual(saves, Array(2).fill(`${firstLullaby}~2~2~1~16~100`))
+  },
   async "a spot, while Listen slides the strip"() {
     await startAfresh(390)
     await page.press("Listen")
