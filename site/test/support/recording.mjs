@@ -1,5 +1,6 @@
 // Opens the built page in Chromium, and records what reaches the loudspeaker.
 import assert from "node:assert/strict"
+import { setTimeout as sleep } from "node:timers/promises"
 import { isDeepStrictEqual } from "node:util"
 import { openPage, until } from "./chromium.mjs"
 
@@ -22,7 +23,7 @@ function wiretap() {
       this.#tapped = this.audioWorklet.addModule("/recorder.js").then(() => {
         const recorder = new AudioWorkletNode(this, "recorder")
         let caughtUp
-        recorder.port.onmessage = ({ data }) => data ? window.heard.push(...data) : caughtUp()
+        recorder.port.onmessage = ({ data }) => data.length ? heard.push(...data) : caughtUp(data)
         window.catchUp = () => new Promise(resolve => {
           caughtUp = resolve
           recorder.port.postMessage(null)
@@ -48,11 +49,11 @@ export function holdNextSound() {
 }
 
 // It runs on the audio's own clock, so a busy machine makes it lose nothing. It answers a message
-// with null, which arrives after all that it has recorded so far.
+// with the time on that clock, in samples, which arrives after all that it has recorded so far.
 const recorder = `registerProcessor("recorder", class extends AudioWorkletProcessor {
   constructor() {
     super()
-    this.port.onmessage = () => this.port.postMessage(null)
+    this.port.onmessage = () => this.port.postMessage(currentFrame)
   }
 
   process([[samples]]) {
@@ -128,6 +129,27 @@ export async function openRecordedPage(address) {
     return (await listen(paused, rate)).every(sample => sample == 0)
   }
 
+  // Goes to another page in the same tab, and comes back by Back. Gives false if the browser then
+  // loaded the page afresh.
+  async function leaveFor(ms) {
+    await page.run(`window.returnedAt = null; onpageshow = () => returnedAt = audio.currentTime`)
+    await page.devtools("Page.navigate", { url: `${page.origin}/moon.svg` })
+    await sleep(ms)
+    const { entries, currentIndex } = await page.devtools("Page.getNavigationHistory")
+    await page.devtools("Page.navigateToHistoryEntry", { entryId: entries[currentIndex - 1].id })
+    const isBack = `window.returnedAt !== null && document.querySelector(".bar") != null`
+    await until("the page to come back", () => page.run(isBack).catch(() => false))
+    return page.run(`"returnedAt" in window`)
+  }
+
+  // Listens for a second more, and then to all that has been recorded since the page came back.
+  async function returnedInSilence() {
+    await page.run("audio.resume()")
+    await listen(await now(), rate)
+    return page.run(`catchUp().then(frame =>
+      heard.slice(Math.round(returnedAt * ${rate}) - frame).every(sample => sample == 0))`)
+  }
+
   const shown = () => page.run(`(${readScreen})()`)
 
   // The page has a moment to hear of a change, but not long enough for a playing to end by itself.
@@ -141,6 +163,7 @@ export async function openRecordedPage(address) {
   const reach = bar => until(`bar ${bar}`, async () => (await shown()).lit[0] == bar)
 
   return {
-    ...page, download, expectShown, hear, listen, now, pressAndHear, reach, resumesInSilence, shown,
+    ...page, download, expectShown, hear, leaveFor, listen, now, pressAndHear, reach,
+    resumesInSilence, returnedInSilence, shown,
   }
 }

@@ -1,0 +1,83 @@
+#!/usr/bin/env node
+// Leaves for another page while the first lullaby plays, and comes back by Back. Each case has a
+// browser of its own, so that they can be away at the same time.
+import assert from "node:assert/strict"
+import { setTimeout as sleep } from "node:timers/promises"
+import { atRest, holds, interruptedAt, openRecordedPage, rate } from "./support/recording.mjs"
+
+const samplesInBar = 1.8 * rate
+
+async function withPage(steps) {
+  const page = await openRecordedPage("/")
+  try {
+    await steps(page)
+  } finally {
+    await page.close()
+  }
+}
+
+async function leaveInBar3(page, seconds) {
+  await page.reach(3)
+  await sleep(500)
+  return page.leaveFor(seconds * 1000)
+}
+
+async function expectStopped(page, shown) {
+  assert.ok(await page.returnedInSilence(), "it came back by itself")
+  await page.expectShown(shown)
+}
+
+const lullaby = seconds => withPage(async page => {
+  await page.press("Play")
+  assert.ok(await leaveInBar3(page, seconds), "the page wasn't restored")
+  await expectStopped(page, interruptedAt(3))
+
+  const pressed = await page.now()
+  await page.pressAndHear("Play from bar 3, G7")
+  assert.deepEqual((await page.shown()).lit, ["3"])
+  if (seconds > 11) return
+
+  // In the download, the bars before 3 ring on for a while. In bar 6 the two have to be the same.
+  await page.reach(7)
+  const lit = await page.now()
+  const bar6 = (await page.download()).slice(5 * samplesInBar, 6 * samplesInBar)
+  const heard = await page.listen(pressed, lit - pressed + rate)
+  assert.ok(holds(heard.slice(-samplesInBar - 2 * rate), bar6), "bar 7 wasn't lit as bar 6 ended")
+})
+
+const listen = () => withPage(async page => {
+  await page.pressAndHear("Listen")
+  assert.ok(await page.leaveFor(1000), "the page wasn't restored")
+  await expectStopped(page, atRest)
+})
+
+const night = seconds => withPage(async page => {
+  await page.turn("Let the toddler press")
+  await page.press("Play")
+  await page.press("Bear")
+  if (!(await leaveInBar3(page, seconds))) {
+    // Chromium may drop a page that has been away for long, and the night then goes with it.
+    assert.ok(seconds > 11, "the page wasn't restored")
+    assert.equal(await page.run("window.audio"), undefined)
+    return page.expectShown(atRest)
+  }
+
+  await expectStopped(page, interruptedAt(3))
+  const texts = selector =>
+    page.run(`[...document.querySelectorAll("${selector}")].map(it => it.ariaLabel ?? it.textContent)`)
+  assert.deepEqual(await texts(".token-bear > .bar > small"), ["4", "5", "6", "7"])
+  assert.deepEqual(await texts(".token-bear > .bar > b"), ["F", "F", "G7", "G7"])
+  assert.deepEqual(await texts(".hand"), ["2 in hand", "2 in hand", "0 in hand"])
+  assert.deepEqual(await texts(".refused"), [])
+})
+
+const failures = []
+const noting = name => error => failures.push(`${name}: ${error.message}`)
+
+await Promise.all([
+  lullaby(45).catch(noting("45 seconds away")),
+  night(45).catch(noting("a night, 45 seconds away")),
+  lullaby(11).catch(noting("11 seconds away")),
+  listen().catch(noting("Listen")).then(() => night(1)).catch(noting("a night")),
+])
+assert.ok(failures.length == 0, `${failures.length} cases failed\n${failures.join("\n")}`)
