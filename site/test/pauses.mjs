@@ -3,15 +3,10 @@
 // back. This lists every case that fails, and not just the first.
 import assert from "node:assert/strict"
 import { until } from "./support/chromium.mjs"
-import { atRest, holdNextSound, interruptedAt, openRecordedPage } from "./support/recording.mjs"
+import { holdNextSound, interruptedAt } from "./support/recording.mjs"
+import { check, page, report, sounds } from "./support/sounds.mjs"
 
-// Three bars of four seconds each, with a note on every beat.
-const evening = "F:AcAc,G:BGBG,C:ecec~0~0~0~3~60"
-
-const page = await openRecordedPage(`/#${evening}`)
-const { expectShown, hear, press, pressAndHear, resumesInSilence, run, shown } = page
-
-const asleep = { ...atRest, speech: [] }
+const { expectShown, press, pressAndHear, resumesInSilence, run, shown } = page
 
 const watching = bar => ({
   buttons: ["Stop", "Listen"],
@@ -20,65 +15,11 @@ const watching = bar => ({
   alerts: ["This browser wouldn't make a sound, so you can only watch."],
 })
 
-// These three run in the page.
-function writeNote() { document.querySelector("#beat-0-1 [data-pitch=f]").click() }
-
-function pickChord() {
-  const picker = document.querySelector("[aria-label='Chord of bar 2']")
-  picker.value = "g7"
-  picker.dispatchEvent(new Event("change", { bubbles: true }))
-}
-
-// A phone has its own name for the state, which a script can't bring about.
+// This runs in the page. A phone has its own name for the state, which a script can't bring about.
 function interrupt() {
   Object.defineProperty(audio, "state", { value: "interrupted", configurable: true })
   audio.addEventListener("statechange", () => setTimeout(() => delete audio.state), { once: true })
   return audio.suspend()
-}
-
-// Each of these starts a sound, and gives what the page should show once that's paused.
-const sounds = {
-  async "the lullaby"() {
-    await pressAndHear("Play")
-    return interruptedAt(1)
-  },
-  async "Listen"() {
-    await pressAndHear("Listen")
-    return atRest
-  },
-  async "a note that's written"() {
-    await hear("a note", () => run(`(${writeNote})()`))
-    return atRest
-  },
-  async "a chord that's picked"() {
-    await hear("a chord", () => run(`(${pickChord})()`))
-    return atRest
-  },
-  async "a lullaby that's fading after Stop"() {
-    await pressAndHear("Play")
-    await press("Stop")
-    return atRest
-  },
-  async "a lullaby, with another fading under it"() {
-    await pressAndHear("Play")
-    await pressAndHear("Play from bar 1, F")
-    return interruptedAt(1)
-  },
-  async "a lullaby, with another about to begin"() {
-    await pressAndHear("Play")
-    await run(`(${holdNextSound})()`)
-    await press("Play from bar 1, F")
-    return interruptedAt(1)
-  },
-  async "the last bar"() {
-    await pressAndHear("Play from bar 3, C")
-    return interruptedAt(3)
-  },
-  async "the last chord, ringing on after bedtime"() {
-    await pressAndHear("Play from bar 3, C")
-    await until("bedtime", async () => (await shown()).lit.length == 0)
-    return asleep
-  },
 }
 
 const otherPauses = {
@@ -86,18 +27,7 @@ const otherPauses = {
   "a pause that's over at once": "Promise.all([audio.suspend(), audio.resume()])",
 }
 
-const failures = []
-
-async function check(name, steps) {
-  await steps().catch(error => failures.push(`${name}: ${error.message}`))
-  for (const button of (await shown()).buttons) {
-    if (!atRest.buttons.includes(button)) await press(button)
-  }
-}
-
-try {
-  await until("the lullaby to open", () => run(`document.querySelectorAll(".bar").length == 3`))
-
+await report(async () => {
   for (const [name, begin] of Object.entries(sounds)) {
     await check(name, async () => {
       const expected = await begin()
@@ -137,8 +67,4 @@ try {
     await run("audio.suspend()")
     await expectShown(interruptedAt(3))
   })
-} finally {
-  await page.close()
-}
-
-assert.ok(failures.length == 0, `${failures.length} cases failed\n${failures.join("\n")}`)
+})

@@ -142,6 +142,14 @@ export async function openRecordedPage(address) {
     return page.run(`"returnedAt" in window`)
   }
 
+  // The browser stops the page and its sound, as it may in the background. The tab is then hidden.
+  async function freezeFor(ms) {
+    await page.run(`document.onresume = () => window.returnedAt = audio.currentTime`)
+    await page.devtools("Page.setWebLifecycleState", { state: "frozen" })
+    await sleep(ms)
+    await page.devtools("Page.setWebLifecycleState", { state: "active" })
+  }
+
   // Listens for a second more, and then to all that has been recorded since the page came back.
   async function returnedInSilence() {
     await page.run("audio.resume()")
@@ -163,7 +171,7 @@ export async function openRecordedPage(address) {
   const reach = bar => until(`bar ${bar}`, async () => (await shown()).lit[0] == bar)
 
   return {
-    ...page, download, expectShown, hear, leaveFor, listen, now, pressAndHear, reach,
+    ...page, download, expectShown, freezeFor, hear, leaveFor, listen, now, pressAndHear, reach,
     resumesInSilence, returnedInSilence, shown,
   }
 }

@@ -1,0 +1,60 @@
+#!/usr/bin/env node
+// Whatever is sounding or about to, and however the browser puts the page aside, it comes back silent
+// and says what it would after a pause.
+import assert from "node:assert/strict"
+import { atRest, holdNextSound, interruptedAt, rate } from "./support/recording.mjs"
+import { check, page, report, sounds, writeNote } from "./support/sounds.mjs"
+
+const { expectShown, listen, now, press, pressAndHear, returnedInSilence, run, shown } = page
+
+const waysToGo = {
+  left: async () => assert.ok(await page.leaveFor(200), "the page wasn't restored"),
+  frozen: () => page.freezeFor(200),
+}
+
+// A pause would find nothing to stop in these, so they aren't among the other sounds.
+const silences = {
+  async "a lullaby that's about to begin"() {
+    await run(`(${holdNextSound})()`)
+    await press("Play from bar 3, C")
+    return interruptedAt(3)
+  },
+  async "a note that's about to begin"() {
+    await run(`(${holdNextSound})(); (${writeNote})()`)
+    return atRest
+  },
+  async "a lullaby that's already interrupted"() {
+    await pressAndHear("Play")
+    await run("audio.suspend()")
+    await expectShown(interruptedAt(1))
+    return interruptedAt(1)
+  },
+}
+
+await report(async () => {
+  for (const [way, go] of Object.entries(waysToGo)) {
+    for (const [name, begin] of Object.entries({ ...sounds, ...silences })) {
+      await check(`${name}, ${way}`, async () => {
+        const expected = await begin()
+        await go()
+        await run("window.letItResume?.()")
+        assert.ok(await returnedInSilence(), "it came back by itself")
+        await expectShown(expected)
+      })
+
+      // The note is taken away again, so that the next press there writes it.
+      await run(`document.querySelector("#beat-0-1 .punched[data-pitch=f]")?.click()`)
+    }
+  }
+
+  await check("a tab that's merely hidden", async () => {
+    await page.devtools("Emulation.setFocusEmulationEnabled", { enabled: true })
+    await pressAndHear("Play")
+    assert.equal(await run("document.hidden"), false)
+    await page.devtools("Emulation.setFocusEmulationEnabled", { enabled: false })
+    const heard = await listen((await now()) + rate, rate)
+    assert.equal(await run("document.hidden"), true)
+    assert.ok(heard.some(sample => sample > 0.05), "it went quiet")
+    assert.deepEqual((await shown()).buttons, ["Stop", "Listen"])
+  })
+})
