@@ -100,6 +100,9 @@ then starts with no detours, and the buttons Water, Story and Bear buy them whil
   was playing, the page names the diagram's bar until the next playing or change. Once the last bar is
   over, nothing is said and the toddler sleeps on, though its chord may still have been ringing. The
   page can act only once the browser tells it, so a pause that's already over by then stops it late.
+- **Leaving the page is such a pause,** and so is the browser's freezing it in the background. If Back
+  or Forward restores the page, it's silent, and names the bar that was lit when it was left. A page
+  that's loaded afresh starts as usual, and a tab that's merely hidden keeps playing.
 - **A browser that makes no sound from the start** still lets you watch.
 - **A change of Beats asks first if it would drop notes,** and says how many. Keeping them, or closing
   the question, changes nothing. Dropping them is one step for Undo. The question closes if the tune
@@ -213,7 +216,7 @@ It's all in site/src.
 | | |
 |-|-|
 | The rules | music, tune, endings, detours, plan, search, score and night, in that order |
-| The sound | arrangement, synth, wav, bar_queue and speaker |
+| The sound | arrangement, synth, wav, bar_queue, leaving and speaker |
 | The state | evening, state and player |
 | The views | app, bargain, tonight, buttons, diagram, nursery, toddler, editor, roll, findings, question and sharing |
 | The screen | sight, scrolling and steady |

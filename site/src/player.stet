@@ -1,6 +1,7 @@
 // Plays the score, and keeps track of the bar that's being heard.
 import ./arrangement { Strike, arrange, chime, strum }
 import ./detours { Token }
+import ./leaving
 import ./music { Chord, Pitch }
 import ./plan { Refusal }
 import ./scene { Scene, scene_at }
@@ -135,6 +136,20 @@ task stop_when_interrupted {
   run while @follows_sound
 
   _ = await Speaker.wait_for_interruption()
+  break_off()
+}
+
+task stop_when_left { leaving.on_leave(() => leave()) }
+
+// The speaker cuts off whatever is sounding by itself. A sound that has yet to begin has to be
+// stopped here, or it would do so on the page's return.
+fn leave() {
+  @may_be_sounding = false
+  try_out.stop()
+  if perform.running { break_off() }
+}
+
+fn break_off() {
   reached = @current_bar
   stop()
   if reached is some(at) { @phase = :interrupted(at) }

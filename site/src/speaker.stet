@@ -2,6 +2,7 @@
 import browser
 import ./arrangement { Strike }
 import ./bar_queue
+import ./leaving
 import ./synth { sample_rate }
 
 pub port Speaker {
@@ -81,6 +82,8 @@ task unplug_when_paused {
   // One that's closed can't be resumed, so the next note makes another.
   @context = none
 }
+
+task unplug_when_left { leaving.on_leave(() => unplug()) }
 
 // A fade isn't enough, since it's paused too, and would be heard when the device resumed.
 fn unplug() {

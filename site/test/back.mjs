@@ -19,7 +19,7 @@ async function withPage(steps) {
 async function leaveInBar3(page, seconds) {
   await page.reach(3)
   await sleep(500)
-  return page.leaveFor(seconds * 1000)
+  await page.leaveFor(seconds * 1000)
 }
 
 async function expectStopped(page, shown) {
@@ -29,7 +29,7 @@ async function expectStopped(page, shown) {
 
 const lullaby = seconds => withPage(async page => {
   await page.press("Play")
-  assert.ok(await leaveInBar3(page, seconds), "the page wasn't restored")
+  await leaveInBar3(page, seconds)
   await expectStopped(page, interruptedAt(3))
 
   const pressed = await page.now()
@@ -47,21 +47,15 @@ const lullaby = seconds => withPage(async page => {
 
 const listen = () => withPage(async page => {
   await page.pressAndHear("Listen")
-  assert.ok(await page.leaveFor(1000), "the page wasn't restored")
+  await page.leaveFor(11_000)
   await expectStopped(page, atRest)
 })
 
-const night = seconds => withPage(async page => {
+const night = () => withPage(async page => {
   await page.turn("Let the toddler press")
   await page.press("Play")
   await page.press("Bear")
-  if (!(await leaveInBar3(page, seconds))) {
-    // Chromium may drop a page that has been away for long, and the night then goes with it.
-    assert.ok(seconds > 11, "the page wasn't restored")
-    assert.equal(await page.run("window.audio"), undefined)
-    return page.expectShown(atRest)
-  }
-
+  await leaveInBar3(page, 45)
   await expectStopped(page, interruptedAt(3))
   const texts = selector =>
     page.run(`[...document.querySelectorAll("${selector}")].map(it => it.ariaLabel ?? it.textContent)`)
@@ -76,8 +70,8 @@ const noting = name => error => failures.push(`${name}: ${error.message}`)
 
 await Promise.all([
   lullaby(45).catch(noting("45 seconds away")),
-  night(45).catch(noting("a night, 45 seconds away")),
+  night().catch(noting("a night, 45 seconds away")),
   lullaby(11).catch(noting("11 seconds away")),
-  listen().catch(noting("Listen")).then(() => night(1)).catch(noting("a night")),
+  listen().catch(noting("Listen")),
 ])
 assert.ok(failures.length == 0, `${failures.length} cases failed\n${failures.join("\n")}`)

@@ -8,7 +8,7 @@ import { check, page, report, sounds, writeNote } from "./support/sounds.mjs"
 const { expectShown, listen, now, press, pressAndHear, returnedInSilence, run, shown } = page
 
 const waysToGo = {
-  left: async () => assert.ok(await page.leaveFor(200), "the page wasn't restored"),
+  left: () => page.leaveFor(200),
   frozen: () => page.freezeFor(200),
 }
 
@@ -28,6 +28,13 @@ const silences = {
     await run("audio.suspend()")
     await expectShown(interruptedAt(1))
     return interruptedAt(1)
+  },
+  async "a lullaby that can only be watched"() {
+    await run(`(${holdNextSound})()`)
+    await press("Play")
+    await run("audio.suspend().then(letItResume)")
+    const warning = "This browser wouldn't make a sound, so you can only watch."
+    return { ...atRest, alerts: [warning, ...interruptedAt(1).alerts] }
   },
 }
 

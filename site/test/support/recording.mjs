@@ -11,6 +11,9 @@ const rounding = 1 / 32767
 
 // This runs in the page, and puts a recorder between each audio context and its loudspeaker.
 function wiretap() {
+  // Chromium drops a page that it's keeping for Back if a finalizer comes due, which is up to chance.
+  FinalizationRegistry.prototype.register = () => {}
+
   window.heard = []
   window.AudioContext = class extends AudioContext {
     #tap = new GainNode(this)
@@ -129,8 +132,7 @@ export async function openRecordedPage(address) {
     return (await listen(paused, rate)).every(sample => sample == 0)
   }
 
-  // Goes to another page in the same tab, and comes back by Back. Gives false if the browser then
-  // loaded the page afresh.
+  // Goes to another page in the same tab, and comes back by Back.
   async function leaveFor(ms) {
     await page.run(`window.returnedAt = null; onpageshow = () => returnedAt = audio.currentTime`)
     await page.devtools("Page.navigate", { url: `${page.origin}/moon.svg` })
@@ -139,7 +141,7 @@ export async function openRecordedPage(address) {
     await page.devtools("Page.navigateToHistoryEntry", { entryId: entries[currentIndex - 1].id })
     const isBack = `window.returnedAt !== null && document.querySelector(".bar") != null`
     await until("the page to come back", () => page.run(isBack).catch(() => false))
-    return page.run(`"returnedAt" in window`)
+    assert.ok(await page.run(`"returnedAt" in window`), "the page was loaded afresh")
   }
 
   // The browser stops the page and its sound, as it may in the background. The tab is then hidden.
