@@ -47,6 +47,8 @@ then starts with no detours, and the buttons Water, Story and Bear buy them whil
 - **Waiting.** The rocking and the verses are the same as with the switch off. The bars that detours
   would have filled wait just before the last bar, on the chord of the tune's last bar but one, with no
   melody. Those that come after both the sounding bar and the last detour are **free**.
+- **A tap** counts once, as the finger lifts, whatever other fingers are resting and however long it
+  was held. A finger that slides, as to scroll the page, buys nothing.
 - **A press** buys one detour, and uses up as many free bars. It goes to the first ending not yet begun
   that has one which fits, is unused and is no longer than the free bars. There it takes the longest
   that leaves two free bars for each token that's then in hand, or else the shortest. Among surprises
@@ -219,7 +221,7 @@ It's all in site/src.
 | The sound | arrangement, synth, wav, bar_queue, leaving and speaker |
 | The state | evening, state and player |
 | The views | app, bargain, tonight, buttons, diagram, nursery, toddler, editor, roll, findings, question and sharing |
-| The screen | sight, scrolling and steady |
+| The screen | sight, scrolling, steady and taps |
 
 It uses Stet's look, icons, menus, dialog, toasts, shortcuts, list_keys and extra/undo. It leaves out
 extra/tree_view, which draws rows to open and close, because the diagram has to show time from left

@@ -23,6 +23,9 @@
   -webkit-user-select: none;
 }
 
+/* A finger that landed on a coin would no longer be heard once that coin was spent. */
+.ask > * { pointer-events: none }
+
 .ask:active:not([aria-disabled=true]) { scale: 0.96 }
 
 .ask[aria-disabled=true] {

@@ -110,7 +110,9 @@ fn make(tab: BrowserTab, gesture: Gesture) {
       tab.finger_up(finger: 2)
     }
     :two_on_one_coin => {
-      tab.finger_down(css(".ask.token-bear .coin:last-child"), 10.0, 10.0, finger: 2)
+      button = tab.bounding_box("Bear")
+      coin = tab.bounding_box(css(".ask.token-bear .coin:last-child"))
+      tab.finger_down("Bear", coin.x - button.x + 10.0, coin.y - button.y + 10.0, finger: 2)
       tap(tab, "Bear")
       tab.finger_up(finger: 2)
     }

@@ -20,6 +20,7 @@ var room_below = 0.0
 // control's own handlers, and so measure it before anything has changed.
 pub fn keep_controls_in_place() {
   window.on_click(event => take_hold(event), capture: true)
+  window.on_touchend(event => take_hold(event), capture: true, passive: true)
   window.on_input(event => take_hold(event), capture: true)
   window.on_change(event => take_hold(event), capture: true)
   window.on_keydown(event => take_hold(event), capture: true)
