@@ -1,0 +1,82 @@
+#!/usr/bin/env node
+// Turns on forced colors, as a high contrast theme does, and reads the page back from pictures of it.
+import assert from "node:assert/strict"
+import { until } from "./support/chromium.mjs"
+import { checkAll, hole, openScreen } from "./support/screen.mjs"
+
+const page = await openScreen()
+const { call, devtools, placeOf, pressAt, scrollTo, startAfresh } = page
+
+// This runs in the page. For each match, it gives the luminance of every pixel, row by row.
+async function cutOut(png, selector) {
+  const picture = await createImageBitmap(new Blob([Uint8Array.fromBase64(png)]))
+  const pen = new OffscreenCanvas(picture.width, picture.height).getContext("2d")
+  pen.drawImage(picture, 0, 0)
+  return [...document.querySelectorAll(selector)].map(element => {
+    const { x, y, width, height } = element.getBoundingClientRect()
+    const { data } = pen.getImageData(...[x, y, width, height].map(Math.round))
+    const light = at => [0.2126, 0.7152, 0.0722]
+      .reduce((sum, weight, color) => sum + weight * (data[4 * at + color] / 255) ** 2.2, 0)
+    const row = down => Array.from({ length: Math.round(width) }, (_, across) =>
+      +light(down * Math.round(width) + across).toFixed(3))
+    return Array.from({ length: Math.round(height) }, (_, down) => row(down))
+  })
+}
+
+async function picturesOf(selector) {
+  await until("transitions", () => page.run("!document.getAnimations().some(it => it.transitionProperty)"))
+  return call(cutOut, (await devtools("Page.captureScreenshot")).data, selector)
+}
+
+const contrast = (a, b) => (Math.max(a, b) + 0.05) / (Math.min(a, b) + 0.05)
+
+// What a person would take each spot of the strip for, from the top of each beat down.
+async function readStrip(scheme) {
+  const paper = scheme == "dark" ? 0 : 1
+  return (await picturesOf(".hole")).map(rows => {
+    const ground = rows[rows.length / 2][3]
+    const middle = rows.slice(2, -2).flatMap(row => row.slice(4, -4))
+    const ink = middle.filter(it => contrast(it, ground) >= 3).length
+    const mark = ink > 150 ? "note" : ink >= 4 && ink < 110 ? "spot" : "nothing"
+    return { mark, isShaded: contrast(ground, paper) >= 1.4 }
+  })
+}
+
+async function openIn(scheme, evening) {
+  const features = [["forced-colors", "active"], ["prefers-color-scheme", scheme]]
+  await devtools("Emulation.setEmulatedMedia", {
+    features: features.map(([name, value]) => ({ name, value })),
+  })
+  await startAfresh(1280, { evening })
+  await scrollTo(9999)
+}
+
+const rows = [..."edcBAGFEDCbag"]
+
+// The share of its pixels that differ plainly between two pictures of the same thing.
+function difference(one, other) {
+  const pixels = one.flatMap((row, y) => row.map((light, x) => contrast(light, other[y][x]) >= 3))
+  return pixels.filter(Boolean).length / pixels.length
+}
+
+async function showsFirstLullaby(scheme) {
+  await openIn(scheme)
+  const count = (strip, mark) => strip.filter(it => it.mark == mark).length
+  const strip = await readStrip(scheme)
+  assert.deepEqual([count(strip, "note"), count(strip, "spot")], [17, 295])
+  assert.equal(rows.filter((_, row) => strip[row].isShaded).join(""), "ecGECg")
+
+  await pressAt(await placeOf(hole(1, 2, "d")))
+  assert.equal(count(await readStrip(scheme), "note"), 18)
+
+  const before = await picturesOf(".measure")
+  await page.press("Listen")
+  const during = await picturesOf(".measure")
+  const changed = before.map((picture, bar) => difference(picture, during[bar]) > 0.03)
+  assert.equal(changed.filter(Boolean).length, 1)
+}
+
+await checkAll(page, {
+  "the first lullaby, dark": () => showsFirstLullaby("dark"),
+  "the first lullaby, light": () => showsFirstLullaby("light"),
+})
