@@ -1,6 +1,7 @@
 #!/usr/bin/env node
 // Turns on forced colors, as a high contrast theme does, and reads the page back from pictures of it.
 import assert from "node:assert/strict"
+import { isDeepStrictEqual } from "node:util"
 import { until } from "./support/chromium.mjs"
 import { checkAll, hole, openScreen } from "./support/screen.mjs"
 
@@ -76,7 +77,38 @@ async function showsFirstLullaby(scheme) {
   assert.equal(changed.filter(Boolean).length, 1)
 }
 
-await checkAll(page, {
-  "the first lullaby, dark": () => showsFirstLullaby("dark"),
-  "the first lullaby, light": () => showsFirstLullaby("light"),
-})
+const spellings = { F: "FAC", Dm: "DFA", Em: "EGB", Am: "ACE", G: "GBD", G7: "GBDF", C: "CEG" }
+
+// The tune goes through the chords, and its notes through the rows. It's read with the pointer over
+// an empty spot, and while Listen plays.
+async function showsEverySpot(scheme, beats) {
+  const bars = Object.keys(spellings).slice(beats == 6 ? 1 : 0).map((chord, bar) => ({
+    chord,
+    notes: Array.from({ length: beats }, (_, beat) => rows[(5 * bar + 3 * beat + beats) % 14] ?? "-"),
+  }))
+  await openIn(scheme, `${bars.map(it => `${it.chord}:${it.notes.join("")}`)}~1~1~1~16~60`)
+  await devtools("Input.dispatchMouseEvent", { type: "mouseMoved", ...await placeOf(hole(2, 1, "high_d")) })
+  await page.press("Listen")
+  const expected = bars.flatMap(({ chord, notes }) => notes.flatMap(note => rows.map(row => ({
+    mark: row == note ? "note" : "spot",
+    isShaded: spellings[chord].includes(row.toUpperCase()),
+  }))))
+  const strip = await readStrip(scheme)
+  const misread = expected.filter((spot, at) => !isDeepStrictEqual(strip[at], spot))
+  assert.ok(misread.length == 0, `${misread.length} of ${expected.length} spots are misread`)
+}
+
+// The diagram's lit bar is told by its color too.
+async function showsLitBar(scheme) {
+  await openIn(scheme)
+  await scrollTo(0)
+  await page.press("Play")
+  const grounds = (await picturesOf(".bar")).map(rows => rows[10][4])
+  assert.equal(grounds.filter(it => contrast(it, grounds.at(-1)) >= 1.4).length, 1)
+}
+
+await checkAll(page, Object.fromEntries(["dark", "light"].flatMap(scheme => [
+  [`the first lullaby, ${scheme}`, () => showsFirstLullaby(scheme)],
+  ...[2, 3, 4, 6].map(beats => [`${beats} beats, ${scheme}`, () => showsEverySpot(scheme, beats)]),
+  [`the diagram, ${scheme}`, () => showsLitBar(scheme)],
+])))
