@@ -87,6 +87,8 @@ then starts with no detours, and the buttons Water, Story and Bear buy them whil
 - **A box's name** in the diagram is shown whole, or else just its icon is. What a detour does, as in
   "a surprise chord", is likewise whole or left out. As the diagram scrolls, a name can still slide past
   its edge, or under the button that names bedtime.
+- **With high contrast on,** the strip takes the theme's colors. A note is a disc, an empty spot is a
+  dot, the rows that suit the chord are shaded, and the bar that Listen is playing is highlighted.
 - **Limits.** A tune is in C, has 2 to 32 bars with one chord in each, and ends on C. There are up to
   four tokens of each kind. Bedtime is at most bar 80, and a tune that outgrows it pushes it later.
 - **Any change stops the music,** so that what's heard is always what's shown. A toddler's press

@@ -117,3 +117,29 @@ select.clashes {
   border: 1px dashed var(--warning);
   color: var(--warning);
 }
+
+/* A high contrast theme removes backgrounds, which are all that the strip is drawn with. So the
+   strip keeps them, in the theme's own colors. */
+@media (forced-colors: active) {
+  .beats { outline: 1px solid CanvasText; outline-offset: -1px }
+  .beat + .beat { border-left-style: dotted }
+  .hole { forced-color-adjust: none }
+  .hole.in-chord { background: color-mix(in srgb, CanvasText 25%, Canvas) }
+  .hole::before { background: CanvasText; opacity: 1 }
+  .hole.punched::before { box-shadow: none }
+
+  /* Under the pointer, an empty spot is a ring, so that it isn't taken for a note. */
+  @media (hover: hover) {
+    .hole:not(.punched):hover::before { border: 1px solid CanvasText; background: none }
+  }
+
+  .sounding .beats { outline: 3px solid Highlight }
+
+  .sounding .number {
+    forced-color-adjust: none;
+    background: Highlight;
+    color: HighlightText;
+  }
+
+  .sounding .number span { color: inherit }
+}

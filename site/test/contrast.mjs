@@ -88,6 +88,7 @@ async function showsEverySpot(scheme, beats) {
   }))
   await openIn(scheme, `${bars.map(it => `${it.chord}:${it.notes.join("")}`)}~1~1~1~16~60`)
   await devtools("Input.dispatchMouseEvent", { type: "mouseMoved", ...await placeOf(hole(2, 1, "high_d")) })
+  assert.ok(await page.run(`matchMedia("(hover: hover)").matches`))
   await page.press("Listen")
   const expected = bars.flatMap(({ chord, notes }) => notes.flatMap(note => rows.map(row => ({
     mark: row == note ? "note" : "spot",

@@ -80,6 +80,9 @@ function startChromium(folder) {
   if (!program) throw new Error("this test needs Chromium on the PATH")
 
   const flags = ["--headless", "--mute-audio", "--remote-debugging-pipe", `--user-data-dir=${folder}`]
+
+  // A headless browser would otherwise say that it has no mouse to hover with.
+  flags.push("--blink-settings=primaryHoverType=2,primaryPointerType=4")
   if (STET_NO_BROWSER_SANDBOX == "1") flags.push("--no-sandbox")
   return spawn(program, flags, { stdio: ["ignore", "ignore", "ignore", "pipe", "pipe"] })
 }
