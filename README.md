@@ -16,7 +16,7 @@ shared as a link or a WAV file. The page works out every sample of the sound its
 
     stet run --watch     # serves it at http://127.0.0.1:8080, and needs Node 22.15 or later
     stet test            # some of the tests need Chromium
-    stet test --scripts  # also records the built page's sound
+    stet test --scripts  # also presses the built page, and records its sound
     stet prove
     stet release         # writes the site to site/dist
 
@@ -85,8 +85,7 @@ then starts with no detours, and the buttons Water, Story and Bear buy them whil
 - **Nesting.** Each detour stops one step from home, so the next can stall it in turn. The diagram
   draws that one inside it. No ending is stalled twice in the same way.
 - **A box's name** in the diagram is shown whole, or else just its icon is. What a detour does, as in
-  "a surprise chord", is likewise whole or left out. As the diagram scrolls, a name can still slide past
-  its edge, or under the button that names bedtime.
+  "a surprise chord", is likewise whole or left out.
 - **With high contrast on,** the strip takes the theme's colors. A note is a disc, an empty spot is a
   dot, the rows that suit the chord are shaded, and the bar that Listen is playing is highlighted.
 - **Limits.** A tune is in C, has 2 to 32 bars with one chord in each, and ends on C. There are up to
@@ -96,7 +95,8 @@ then starts with no detours, and the buttons Water, Story and Bear buy them whil
 - **The control that was used stays where it is on the screen,** unless it goes away, as a bedtime
   offer does. The page scrolls to make up for whatever grows or shrinks. If it can't scroll that far,
   it leaves blank space at its top or its end, until that's scrolled out of sight. A bar that's pressed
-  in the diagram stays put until the music goes on to the next.
+  in the diagram stays put until the music goes on to the next. **Add a bar** slides the strip sideways
+  to show the new bar.
 - **While the last bar is out of sight,** or partly so, a button at the diagram's right edge names it
   and scrolls to it. The diagram then stays there for a few seconds before it follows the music again.
 - **If the device pauses the sound,** as a phone may for a call, the lullaby or Listen stops, as it
@@ -113,9 +113,18 @@ then starts with no detours, and the buttons Water, Story and Bear buy them whil
   changes meanwhile, as from another tab. **Remove the last bar** doesn't ask.
 - **One lullaby is kept.** The page asks before a song or a link replaces it, unless it's a song that
   hasn't been changed. A song keeps the tokens, and a link brings its own.
-- **A browser that's killed may lose the latest edits,** up to about a minute of them.
 - **Undo** takes back an edit to the tune, or all that a song or a link replaced. It forgets its steps
   at a reload, or when another tab makes a change.
+
+## Known limits
+
+- **A box's name can be partly hidden** by the diagram's edge, or by the button that names bedtime, even
+  before any scrolling.
+- **A stray press during the toddler's night can edit the tune,** since the editor stays unlocked. Undo
+  takes that back, but not after a reload.
+- **A browser that's killed may lose the latest edits,** up to about a minute of them.
+- **Back may load the page afresh,** as the browser chooses. The toddler's night is then gone, and no bar
+  is named.
 
 ## What's proved
 
@@ -177,6 +186,10 @@ melody, and a harp the chords.
 - Every note of both instruments is scaled by its bar's volume, and never down to nothing. Of two
   that are struck equally hard, the one after more detours is weaker.
 
+**A finger** that lands on one of the toddler's buttons makes at most one tap, and lifting it leaves the
+other fingers there as they were. The claims are in taps.stet. Telling a tap from a swipe, and that the
+browser's click doesn't spend a second token, are only tested.
+
 A proof says nothing of a step that stops with an error. Laying out the chosen detours as a score,
 starting the toddler's night and spending a token that's in hand are proved never to do that.
 
@@ -201,6 +214,15 @@ starting the toddler's night and spending a token that's in hand are proved neve
 - That a pause stops it for good. interruption.mjs, pauses.mjs and presses.mjs suspend each kind
   of sound, resume it, and have to record silence. No real phone has been tried. The page tests use a
   fake speaker.
+- That coming back starts no sound. back.mjs leaves the first lullaby for up to 45 seconds, and
+  leaving.mjs leaves and freezes the page during each kind of sound. Both have to record silence.
+- That a control stays under the finger. second_press.mjs and add_bar.mjs press one place on the screen
+  again and again. steady_wide.mjs and steady_phone.mjs use each kind of control at drawn scroll
+  positions, from 320 to 1280 wide.
+- What each tap, long press and swipe spends, with other fingers resting, in fingers.tests. The touches
+  are Chromium's emulation.
+- That the strip can be read with high contrast on. contrast.mjs reads every spot from a picture, with
+  forced colors emulated, dark and light.
 
 Nothing checks that it sounds good, or that these rules suit a musician's ear.
 
