@@ -203,7 +203,7 @@ starting the toddler's night and spending a token that's in hand are proved neve
 - Everything on the page, including the words for a reason, the editor, Undo, saving and links. The
   diagram is read back and compared with the score on generated tunes. On fixed ones, the speaker is
   given that score, and the download has the diagram's melody and the same samples as Play.
-- That no box's name is cut short, which is measured in Chromium at 1280 and 390 wide.
+- That no box cuts its own name short, which is measured in Chromium at 1280 and 390 wide.
 - That the page makes a sound. site/test/sound.mjs plays the built site in Chromium, and records what
   reaches the loudspeaker. That has to match the download, stop at Stop, and never be two playings at
   once.
