@@ -99,9 +99,10 @@ async function showsEverySpot(scheme, beats) {
   assert.ok(misread.length == 0, `${misread.length} of ${expected.length} spots are misread`)
 }
 
-// The diagram's lit bar is told by its color too.
+// The diagram's lit bar is told by its color too. Its bars are long, so that the picture isn't taken
+// as one fades into the next.
 async function showsLitBar(scheme) {
-  await openIn(scheme)
+  await openIn(scheme, "F:AcAc,G:BGBG,C:ecec~1~1~0~6~60")
   await scrollTo(0)
   await page.press("Play")
   const grounds = (await picturesOf(".bar")).map(rows => rows[10][4])
