@@ -271,3 +271,17 @@ test "the toddler can press in a browser that makes no sound" {
   tab.click("Water")
   expect chords_in(tab, ".detour > .bar") == "Am G7"
 }
+
+test "a press is handed back if no chord fits, or if every way is used" {
+  set_time_limit(120s)
+  tab = open_tab("/#G7:D-,C:G-~1~2~0~8~60")
+  expect tab.texts(css(".findings li > *"))
+    == ["Bar 2: G7 → C", "no opening chord fits", "repeat 1 bar", "stretch 1 bar"]
+  for label in ["Let the toddler press", "Play", "Water"] { tab.click(label) }
+  expect text(tab, ".handed-back") == "Handed back: no chord fits"
+  tab.click("Story")
+  expect text(tab, ".handed-back") == "" and text(tab, ".token-story > .bar > small") == "7"
+  expect chords_in(tab, ".detour > .bar") == "G7"
+  tab.click("Story")
+  expect text(tab, ".handed-back") == "Handed back: every way is used" and hand(tab) == [1, 1, 0]
+}

@@ -40,6 +40,19 @@ test "Left goes back a beat, and a shortcut's letter isn't taken for a note" {
   expect notes_in(tab, 1) == "E-F"
 }
 
+test "Up and Down stop at the strip's edges, Delete stays on its beat, and a dash moves on" {
+  tab = open_tab("/")
+  tab.focus("Bar 1, beat 1")
+  for _ in 0..9 { tab.press("up") }
+  expect notes_in(tab, 1) == "e-G"
+  for _ in 0..14 { tab.press("down") }
+  expect notes_in(tab, 1) == "g-G"
+  tab.press("delete")
+  expect notes_in(tab, 1) == "--G" and tab.is_focused("Bar 1, beat 1")
+  tab.press("-")
+  expect notes_in(tab, 1) == "--G" and tab.is_focused("Bar 1, beat 2")
+}
+
 test "a chord that's picked is sounded" {
   tab = open_tab("/")
   tab.type("Chord of bar 2", "Dm")
@@ -74,11 +87,13 @@ test "edits can be undone and redone, even a change of meter that drops notes" {
   expect notes_in(tab, 3) == "BG"
 }
 
-test "a tune that outgrows its bedtime pushes bedtime to its last bar" {
+test "a tune that outgrows its bedtime pushes bedtime to its last bar, until that's undone" {
   tab = open_tab("/")
   tab.type("Bedtime", "8")
   tab.click("Add a bar")
   expect tab.is_visible("Bedtime is bar 9") and tab.count(css(".bar")) == 9
+  tab.click("Undo")
+  expect tab.is_visible("Bedtime is bar 8") and tab.count(css(".bar")) == 8
 }
 
 test "the keyboard can still reach the melody after its cursor's bar is removed" {
@@ -102,6 +117,16 @@ test "a bar that clashes can't open a detour, until a chord is suggested for it"
   expect tab.count(css(".clashes")) == 1 and tab.is_visible("repeat 2 bars")
   tab.click("Suggest chords")
   expect tab.count(css(".clashes")) == 0 and tab.value("Chord of bar 3") == "f"
+}
+
+test "the page explains a dashed chord for as long as there is one" {
+  hint = "A dashed chord doesn't hold its bar's first note. "
+    + "It will play, but no detour can open with it."
+  tab = open_tab("/")
+  tab.click(hole(3, 1, :a))
+  expect tab.is_visible(hint)
+  tab.click("Undo")
+  expect not tab.is_visible(hint)
 }
 
 test "starting from another song keeps the tokens, and Undo brings back the parent's own tune" {

@@ -1,5 +1,5 @@
 import test_tabs { BrowserTab, css, open_tab, wait }
-import ./helpers { FakeSight, FakeSpeaker }
+import ./helpers { FakeSight, FakeSpeaker, fullest_evening }
 import ./sight { Sight }
 import ./speaker { Speaker }
 
@@ -48,4 +48,28 @@ test "listening to the tune in the editor doesn't put the toddler to sleep" {
   tab.click("Listen")
   wait(3s)
   expect tab.is_visible("Listen") and speech(tab) == ["I'm not even tired."]
+}
+
+test "the excuses get thinner each time" {
+  set_time_limit(120s)
+  tab = open_tab("/#{fullest_evening().code()}")
+  pleas = [
+    (3, "Wait! I'm thirsty."),
+    (17, "Not that cup. The other cup."),
+    (22, "This water is too wet."),
+    (30, "Now my feet are thirsty."),
+    (5, "Just one more story?"),
+    (8, "You skipped a page!"),
+    (19, "Again, but with the voices."),
+    (24, "Only the end bit. Promise."),
+    (6, "Wheeere's Beeear?"),
+    (10, "Nooo, my ooother bear."),
+    (20, "Bear neeeds his friend."),
+    (26, "Let's cooount the bears."),
+  ]
+
+  for (bar, plea) in pleas {
+    tab.click(css("#bar-{bar - 1}"))
+    expect speech(tab) == [plea]
+  }
 }

@@ -30,6 +30,12 @@ test "a copied link opens the same lullaby for a friend" {
   expect friend.address() == "/"
 }
 
+test "the page says that it copied a link" {
+  tab = open_tab("/")
+  tab.click("Copy a link")
+  expect tab.is_visible("Copied a link to this lullaby.")
+}
+
 test "a link asks before it replaces the parent's own work" {
   tab = open_tab("/")
   tab.click(hole(1, 2, :f))
@@ -138,4 +144,18 @@ test "the recording of a night is what the speaker made of it, even where notes 
   sound = recording(tab)
   expect sound.size == played.size and played != synth.render(strikes)
   for i, sample in sound { expect F64(sample - played[i]).abs() < 1.0 / 32767.0 }
+}
+
+test "with the detours removed, the recording has nothing of the toddler's night" {
+  set_time_limit(120s)
+  (pressed, fresh) = (open_tab("/"), open_tab("/", browser: "phone"))
+  for label in ["Let the toddler press", "Play", "Bear", "Stop"] { pressed.click(label) }
+  expect pressed.count(css(".detour")) == 1
+  for label in ["Remove the detours", "Download the sound"] {
+    pressed.click(label)
+    fresh.click(label)
+  }
+
+  file = pressed.downloads()[0].body
+  expect file.size == 780_524 and file == fresh.downloads()[0].body
 }
