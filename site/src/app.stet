@@ -27,7 +27,7 @@ const commands: List<Command<Shortcut>> = [
 
 var listener = shortcuts.Listener()
 
-fn press(event: KeyEvent) {
+fn run_shortcut(event: KeyEvent) {
   shortcut = @listener.press(event, commands) else return
   match shortcut {
     :undo => state.undo_edit()
@@ -38,7 +38,7 @@ fn press(event: KeyEvent) {
 task keep_controls_in_place { Sight.keep_controls_in_place() }
 
 view Page() {
-  <main class="dark" on.keydown={press(event)}>
+  <main class="dark" on.keydown={run_shortcut(event)}>
     <header>
       <h1>"Just One More Lullaby"</h1>
       <p class="muted">

@@ -33,7 +33,7 @@ pub view Diagram(score: [Played], current: Int?, on.pick: Int) {
     restart on score
 
     await next_draw()
-    Sight.watch("diagram", "bar-{score.size - 1}")
+    Sight.watch_last_bar("diagram", "bar-{score.size - 1}")
   }
 
   fn show_bedtime() {
@@ -48,7 +48,7 @@ pub view Diagram(score: [Played], current: Int?, on.pick: Int) {
 
   <div class="frame">
     <Boxes score={score} current={current} on.pick={pick(value)}/>
-    if not sight.is_in_sight {
+    if not sight.shows_last_bar {
       <button class="plain to-bedtime" on.click={show_bedtime()}>
         "Bedtime: bar {score.size}"<Icon name={icons.chevron_right}/>
       </button>

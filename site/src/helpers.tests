@@ -88,7 +88,7 @@ pub FakeSpeaker is Speaker {
 pub data FakeSight {}
 
 pub FakeSight is Sight {
-  fn watch(self, _frame_id: Str, _element_id: Str) {}
+  fn watch_last_bar(self, _diagram_id: Str, _bar_id: Str) {}
 
   fn keep_controls_in_place(self) {}
 }

@@ -1,6 +1,6 @@
 // The bedroom, which fills up with cups, books and bears as the lamp goes down.
+import ./bed { Bed }
 import ./scene { Scene }
-import ./toddler { Bed }
 
 pub view Nursery(scene: Scene) {
   <div class="nursery">
@@ -25,7 +25,7 @@ pub view Nursery(scene: Scene) {
         height="780"
         style.opacity={F64(100 - scene.lamp) / 160.0}
       />
-      <Sky night={scene.night}/>
+      <Sky progress={scene.progress}/>
       <Lamplight percent={scene.lamp}/>
       if scene.mood == :asleep { <Snores/> }
     </svg>
@@ -56,14 +56,14 @@ fn speech_color(scene: Scene) -> Literal {
 const stars = [(492, 66), (520, 112), (566, 58), (588, 128), (548, 150), (484, 140), (596, 88)]
 
 // The moon climbs the window, and is at the top by bedtime.
-view Sky(night: Int) {
+view Sky(progress: Int) {
   <rect x="466" y="38" width="146" height="132" rx="14" fill="#10103a"/>
   for i, (x, y) in stars key i {
     <circle class="star" cx={x} cy={y} r="1.6" style.animation-delay="{-700 * i}ms"/>
   }
   <path
     class="moon"
-    style.translate="{night * 70 / 100}px {-night * 66 / 100}px"
+    style.translate="{progress * 70 / 100}px {-progress * 66 / 100}px"
     d="M506 118a19 19 0 1 0 17 27a16 16 0 0 1-17-27z"
   />
   <g fill="none" stroke="#6a63b0" stroke-linecap="round">

@@ -58,7 +58,7 @@ view Beat(bar: Bar, spot: Spot) {
     aria-valuetext={note?.label else "no note"}
     tabindex={if spot == @cursor { 0 } else { -1 }}
     on.focus={@wanted_cursor = spot}
-    on.keydown={press(event, spot, note)}
+    on.keydown={handle_key(event, spot, note)}
   >
     for pitch in Pitch.all.reversed() {
       <div
@@ -95,7 +95,7 @@ fn write(spot: Spot, note: Pitch?) {
   if note is some(pitch) { player.try_note(pitch) }
 }
 
-fn press(event: KeyEvent, spot: Spot, note: Pitch?) {
+fn handle_key(event: KeyEvent, spot: Spot, note: Pitch?) {
   if event.ctrl or event.meta or event.alt { return }
   near = note_before(state.evening.tune, spot)
   match event.key {

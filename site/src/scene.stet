@@ -4,12 +4,12 @@ import ./score { Played }
 
 pub type Mood = wide_awake | listening | asking(Token) | asleep
 
-// `lamp` is as bright as the lullaby is loud, and `night` runs up to bedtime. Both are percentages.
-// `fetched` has the tokens that have been spent so far.
+// `lamp` is as bright as the lullaby is loud, and `progress` is how much of the way to bedtime has
+// gone by. Both are percentages. `fetched` has the tokens that have been spent so far.
 pub data Scene {
   mood: Mood = :wide_awake,
   lamp: Int = 100,
-  night: Int = 0,
+  progress: Int = 0,
   fetched: List<Token> = [],
 }
 
@@ -26,7 +26,7 @@ pub fn scene_at(score: [Played], at: Int) -> Scene {
     none
   })
 
-  Scene { mood, lamp: played.loudness(), night: 100 * at / (score.size - 1), fetched }
+  Scene { mood, lamp: played.loudness(), progress: 100 * at / (score.size - 1), fetched }
 }
 
 pub fn Scene.count(self, token: Token) -> Int { @fetched.count(it => it == token) }

@@ -1,10 +1,10 @@
 // The expanded lullaby, with the controls that play it.
 import icons { Icon }
-import ./buttons { ToddlerButtons }
 import ./diagram { Diagram }
 import ./evening { fastest_tempo, slowest_tempo }
 import ./player
 import ./state
+import ./toddler_buttons { ToddlerButtons }
 import ./words
 
 pub view Tonight() {
