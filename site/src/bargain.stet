@@ -90,7 +90,8 @@ view Reckoning(plan: Plan, waiting: Int) {
   (verses, rocking) = (plan.verse_bars(), plan.rocking_bars())
   stalling = plan.bedtime - sung - spare - waiting
 
-  <div class="reckoning">
+  // An offer goes when it's taken, so steady.stet holds this row in its place.
+  <div class="reckoning" data-steady="row">
     <p role="status">
       "{sung} bars of lullaby"
       if stalling > 0 { " + {stalling} of stalling" }

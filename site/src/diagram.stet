@@ -60,7 +60,8 @@ view Boxes(score: [Played], current: Int?, on.pick: Int) {
   rocking = score.count(it => it.part == :rocking)
   spare = score.count(it => it.is_spare())
 
-  <div class="diagram" id="diagram">
+  // The diagram slides to follow the music, and steady.stet stops that at a press.
+  <div class="diagram" id="diagram" data-steady="frame">
     if rocking > 0 {
       <div class="box rocking" role="group" aria-label="Rocking" style.flex-grow={rocking}>
         <span class="title"><Icon name={icons.rocking_chair}/><b>"Rocking"</b></span>

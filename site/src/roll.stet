@@ -19,7 +19,8 @@ pub view Roll(tune: Tune) {
     if player.rehearsed_bar is some(at) { scrolling.center("roll", "beat-{at}-1") }
   }
 
-  <div class="roll" id="roll">
+  // The strip slides to follow Listen, and steady.stet stops that at a press.
+  <div class="roll" id="roll" data-steady="frame">
     <div class="scale" aria-hidden="true">
       for pitch in Pitch.all.reversed() { <span>{pitch.label}</span> }
     </div>

@@ -1,5 +1,9 @@
 // Keeps the control that was last used at its height on the screen, so that a second press finds it
 // again. When a change makes some part of the page taller or shorter, the page scrolls to match.
+//
+// A view can mark an element for this in two ways:
+// - `data-steady="row"` is held in place of a control inside it that goes away when it's used.
+// - `data-steady="frame"` slides sideways by itself, and stops when something in it is pressed.
 import browser
 
 const controls = "button, input, select, label, [role=slider]"
@@ -33,10 +37,9 @@ pub fn keep_controls_in_place() {
   window.on_scrollend(_ => if @room_above > 0.0 or @room_below > 0.0 { scroll_page_by(0.0) })
 }
 
-// A bedtime offer is about to go, so its row is held instead. A menu or a question goes too, so the
-// control that opened it stays held.
+// A menu or a question is about to go, so the control that opened it stays held.
 fn take_hold(event: Event) {
-  control = around(event, ".reckoning") else around(event, controls) else return
+  control = around(event, "[data-steady=row]") else around(event, controls) else return
   if around(event, "dialog, [popover]") is not none { return }
   box = control.get_bounding_client_rect()
   if box.bottom <= 0.0 or box.top >= F64(window.inner_height) { return let_go() }
@@ -51,9 +54,9 @@ fn let_go() {
   document.body.style.set_property("overflow-anchor", "auto")
 }
 
-// The strip and the diagram slide sideways to follow the music, and may be on their way.
+// The frame may be on its way, and would carry the control off.
 fn stop_sliding(event: Event) {
-  frame = around(event, "#roll, #diagram") else return
+  frame = around(event, "[data-steady=frame]") else return
   frame.scroll_by(left: 0, behavior: :instant)
 }
 
