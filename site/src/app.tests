@@ -1,5 +1,5 @@
 import test_tabs { BrowserTab, css, open_tab, wait }
-import ./helpers { FakeSight, FakeSpeaker, chords_in }
+import ./page_helpers { FakeSight, FakeSpeaker, chords_in }
 
 with test_tabs, Speaker = FakeSpeaker {}, Sight = FakeSight {}
 

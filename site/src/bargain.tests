@@ -1,14 +1,8 @@
 import test_tabs { BrowserTab, css, open_tab }
-import ./helpers { FakeSight, chords_in }
+import ./page_helpers { FakeSight, chords_in, coins, reckoning }
 import ./sight { Sight }
 
 with test_tabs, Sight = FakeSight {}
-
-fn reckoning(tab: BrowserTab) -> Text { tab.texts(css(".reckoning p")).join("") }
-
-fn coins(tab: BrowserTab, kind: Str) -> List<Int> {
-  ["water", "story", "bear"].map(token => tab.count(css(".token-{token} .coin.{kind}")))
-}
 
 test "each token that's given becomes a detour, and bedtime doesn't move" {
   tab = open_tab("/")

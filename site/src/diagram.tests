@@ -1,6 +1,6 @@
 // These tests have the browser's own layout.
 import test_tabs { BoundingBox, BrowserTab, becomes_true, css, open_tab, wait }
-import ./helpers { FakeSpeaker }
+import ./page_helpers { FakeSpeaker, bars_in, lit_bar, lit_bars }
 import ./speaker { Speaker }
 
 with test_tabs, Speaker = FakeSpeaker {}
@@ -45,10 +45,10 @@ test "the way to bedtime scrolls to the last bar, which stays a while as the mus
   tab.click("Bedtime: bar 22")
   wait(2s)
   expect_hint(tab, [])
-  expect is_on_screen(tab, css("#bar-21")) and tab.texts(css(".bar[aria-current] small")) == ["2"]
+  expect is_on_screen(tab, css("#bar-21")) and lit_bars(tab) == [2]
   expect Speaker.play.calls.size == 1 and Speaker.hush.calls.is_empty()
   wait(4s)
-  expect is_on_screen(tab, css(".bar[aria-current]"))
+  expect is_on_screen(tab, css(lit_bar))
   expect_hint(tab, ["Bedtime: bar 22"])
 }
 
@@ -140,6 +140,6 @@ test "no name is cut short in a night that the toddler has pressed" {
     tab.click(name)
   }
 
-  expect tab.texts(css(".waiting .bar > small")).join(" ") == "8 9 12 15 16 17 18 19 21"
+  expect bars_in(tab, ".waiting .bar") == "8-9 12 15-19 21"
   expect_whole_titles(tab)
 }

@@ -1,6 +1,6 @@
 import test_tabs { BrowserTab, css, open_tab }
-import ./helpers { FakeSight, FakeSpeaker, chords_in, hole, notes_in }
 import ./music { Pitch }
+import ./page_helpers { FakeSight, FakeSpeaker, chords_in, hole, notes_in }
 import ./sight { Sight }
 import ./speaker { Speaker }
 

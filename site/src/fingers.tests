@@ -1,13 +1,11 @@
 // The toddler's buttons under real fingers, on a phone.
 import test_tabs { BrowserTab, css, open_blank_tab, wait }
-import ./helpers { FakeSight, FakeSpeaker, chords_in, fullest_evening }
+import ./helpers { fullest_evening }
+import ./page_helpers { FakeSight, FakeSpeaker, bar_time, bars_in, chords_in, hand }
 import ./sight { Sight }
 import ./speaker { Speaker }
 
 with test_tabs, Speaker = FakeSpeaker {}, Sight = FakeSight {}
-
-// The first tune has three beats to a bar, at 100 a minute.
-const bar_time = 1800ms
 
 fn playing_on_a_phone(link: Str = "/") -> BrowserTab {
   tab = open_blank_tab()
@@ -26,12 +24,6 @@ fn tap(tab: BrowserTab, name: Str) {
   tab.finger_up()
 }
 
-fn hand(tab: BrowserTab) -> List<Int> {
-  ["water", "story", "bear"].map(token => tab.count(css(".ask.token-{token} .coin")))
-}
-
-fn bars_in(tab: BrowserTab, box: Str) -> Text { tab.texts(css("{box} > .bar > small")).join(" ") }
-
 test "a tap counts while a thumb rests on the picture" {
   set_time_limit(120s)
   tab = playing_on_a_phone()
@@ -40,9 +32,10 @@ test "a tap counts while a thumb rests on the picture" {
   wait(bar_time)
   tap(tab, "Water")
   expect hand(tab) == [1, 2, 0]
-  expect bars_in(tab, ".token-bear") == "4 5 6 7" and bars_in(tab, ".token-water") == "8 9"
+  expect bars_in(tab, ".token-bear > .bar") == "4-7"
+    and bars_in(tab, ".token-water > .bar") == "8-9"
   expect chords_in(tab, ".detour > .bar") == "F F G7 G7 Am G7"
-  expect bars_in(tab, ".waiting") == "14 15 16 17 18 19 20 21"
+  expect bars_in(tab, ".waiting > .bar") == "14-21"
   wait(bar_time * 2)
   expect tab.texts(css(".caption small")) == ["Bar 4 of 22, at 82% volume"]
   wait(bar_time * 4)
@@ -53,8 +46,8 @@ test "a tap by itself counts once, and a swipe that scrolls the page buys nothin
   set_time_limit(120s)
   tab = playing_on_a_phone()
   tap(tab, "Water")
-  expect bars_in(tab, ".detour") == "4 5" and chords_in(tab, ".detour > .bar") == "Am G7"
-  expect bars_in(tab, ".waiting") == "10 11 12 13 14 15 16 17 18 19 20 21"
+  expect bars_in(tab, ".detour > .bar") == "4-5" and chords_in(tab, ".detour > .bar") == "Am G7"
+  expect bars_in(tab, ".waiting > .bar") == "10-21"
   expect hand(tab) == [1, 2, 1]
 
   before = tab.bounding_box("Story").y

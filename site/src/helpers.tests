@@ -1,13 +1,13 @@
+// Tunes and evenings for any test to use. What needs a page is in page_helpers.tests.
 import math { tau }
-import test_tabs { BrowserTab, css }
-import ./arrangement { Strike }
 import ./evening { Evening }
 import ./music { Bar, Pitch, everyday_chords }
 import ./notation
-import ./sight { Sight }
-import ./speaker { Speaker }
 import ./synth { sample_rate }
 import ./tune { Meter, Tune, most_bars }
+
+// The first lullaby's tune.
+pub const two_endings = "C:E-G,F:A-c,G7:BGF,C:E--,Am:EAc,Dm:A-F,G7:GFD,C:C--"
 
 pub fn tune_of(text: Str) -> Tune { notation.read_tune(text) else panic("not a tune: {text}") }
 
@@ -46,9 +46,6 @@ fn Sketch.bar(self, chord: u8, notes: [Pitch?]) -> Bar {
   }
 }
 
-// The chords of the diagram's bars that match a selector.
-pub fn chords_in(tab: BrowserTab, bars: Str) -> Text { tab.texts(css("{bars} > b")).join(" ") }
-
 // How strongly a MIDI key sounds for 200 ms from some moment. It listens only to the samples, so it
 // shares none of the synthesizer's mistakes.
 pub fn strength_of(key: Int, samples: [F32], at_ms: Int) -> F64 {
@@ -63,48 +60,4 @@ pub fn strength_of(key: Int, samples: [F32], at_ms: Int) -> F64 {
   }
 
   2.0 * (x * x + y * y).sqrt() / F64(size)
-}
-
-// A test sets `is_paused` to have the device pause the sound.
-pub shared data FakeSpeaker { is_paused: Bool = false }
-
-pub FakeSpeaker is Speaker {
-  fn play(edit self, _strikes: [Strike], _bar_ms: Int?) -> Speaker.play {
-    @is_paused = false
-    :playing
-  }
-
-  fn revise(self, _strikes: [Strike], _from_bar: Int) -> Speaker.revise { :revised }
-
-  fn hush(self) {}
-
-  // From a fake, :timed_out means "nothing yet".
-  fn wait_for_interruption(self) -> Speaker.wait_for_interruption {
-    if @is_paused { :interrupted } else { :timed_out }
-  }
-}
-
-// Everything is always in sight, so no layout is needed.
-pub data FakeSight {}
-
-pub FakeSight is Sight {
-  fn watch_last_bar(self, _diagram_id: Str, _bar_id: Str) {}
-
-  fn keep_controls_in_place(self) {}
-}
-
-pub fn hole(bar: Int, beat: Int, pitch: Pitch) -> Text {
-  css("#beat-{bar - 1}-{beat - 1} [data-pitch={pitch.name}]")
-}
-
-// The notes that the editor shows in a bar, counting from 1.
-pub fn notes_in(tab: BrowserTab, bar: Int) -> Text {
-  beats = tab.count(css("[aria-label='Bar {bar}'] .beat"))
-  punched = List.filled_by(beats, beat => {
-    Pitch.all.first_where(
-      pitch => tab.count(css("#beat-{bar - 1}-{beat} .punched[data-pitch={pitch.name}]")) == 1
-    )
-  })
-
-  punched.map(note => "{note?.letter else '-'}").join("")
 }

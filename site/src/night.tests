@@ -1,6 +1,6 @@
 import ./endings { is_ending }
 import ./evening { Evening }
-import ./helpers { Sketch, evening_of }
+import ./helpers { Sketch, evening_of, two_endings }
 import ./notation { write_bars }
 import ./plan { Bedtime, Tokens }
 import ./score { expand, without_detours }
@@ -16,8 +16,6 @@ test "a night with no time for a detour is just the tune" {
   night = Night(evening_of("G:D-,C:C-~4~4~4~2~100").plan())
   expect write_bars(night.score.map(it => it.bar)) == "G:D-,C:C-"
 }
-
-const two_endings = "C:E-G,F:A-c,G7:BGF,C:E--,Am:EAc,Dm:A-F,G7:GFD,C:C--"
 
 fn night_of(code: Str) -> Night { Night(evening_of(code).plan()) }
 
@@ -48,7 +46,8 @@ test "the reason for a refusal counts only the endings that haven't begun" {
   expect night.press(:water, 0) == :every_way_used
 }
 
-// This is a slow model, written from the ticket's words. It keeps only what each bar is for.
+// This is a slow model, written from README.md's rules for a press. It keeps only what each bar is
+// for.
 data Model { plan: Plan, parts: List<Part>, hand: List<Token> }
 
 fn Model.new(plan: Plan) -> Model {
@@ -111,7 +110,7 @@ fn Model.press(edit self, token: Token, at: Int) -> Refusal? {
 }
 
 // The presses come in any order of bars, as they can when the night is played again from a bar.
-test "any presses give the night that the ticket describes, and never move bedtime" (
+test "any presses give the night that the slow model does, and never move bedtime" (
   sketch: Sketch,
   tokens: Tokens,
   bedtime: Bedtime,

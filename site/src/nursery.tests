@@ -1,5 +1,6 @@
 import test_tabs { BrowserTab, css, open_tab, wait }
-import ./helpers { FakeSight, FakeSpeaker, fullest_evening }
+import ./helpers { fullest_evening }
+import ./page_helpers { FakeSight, FakeSpeaker, bar_time }
 import ./sight { Sight }
 import ./speaker { Speaker }
 
@@ -27,7 +28,7 @@ test "the toddler falls asleep on the last chord, and wakes if the bargain chang
   set_time_limit(120s)
   tab = open_tab("/")
   tab.click("Play from bar 21, G7")
-  wait(1700ms)
+  wait(bar_time - 100ms)
   expect tab.count(css(".snore")) == 0
   wait(200ms)
   expect tab.count(css(".snore")) == 3

@@ -1,15 +1,10 @@
 import test_tabs { BrowserTab, css, open_tab, role, wait }
-import ./helpers { FakeSight, FakeSpeaker, chords_in, hole }
+import ./page_helpers {
+  FakeSight, FakeSpeaker, alerts, bar_time, caption, hole, interrupt, lit_bars,
+}
 import ./sight { Sight }
 
 with test_tabs, Speaker = FakeSpeaker {}, Sight = FakeSight {}
-
-// The first tune has three beats to a bar, at 100 a minute.
-const bar_time = 1800ms
-
-fn lit_bars(tab: BrowserTab) -> List<Text> { tab.texts(css(".bar[aria-current] small")) }
-
-fn caption(tab: BrowserTab) -> Text { tab.texts(css(".caption > *")).join(". ") }
 
 test "it plays through each detour, more and more softly, and gets home on the bedtime bar" {
   set_time_limit(120s)
@@ -26,7 +21,7 @@ test "it plays through each detour, more and more softly, and gets home on the b
   expect caption(tab) == "Bear: 3 bars stretched into 6. Bar 21 of 22, at 38% volume"
   wait(bar_time)
   expect caption(tab) == "The home chord, at last. Bar 22 of 22, at 38% volume"
-  expect lit_bars(tab) == ["22"]
+  expect lit_bars(tab) == [22]
   wait(bar_time)
   expect lit_bars(tab) == [] and tab.is_visible("Play")
   expect Speaker.play.calls.size == 1 and Speaker.hush.calls.is_empty()
@@ -40,9 +35,9 @@ test "in every meter, the last bar lights up as its chord is struck" {
   basses = Speaker.play.calls[0].args.strikes.filter(it => it.key == 48)
   expect basses.map(it => it.at_ms) == [bedtime_ms]
   wait(Duration.from_ms(bedtime_ms - 50))
-  expect lit_bars(tab) == ["3"]
+  expect lit_bars(tab) == [3]
   wait(100ms)
-  expect lit_bars(tab) == ["4"]
+  expect lit_bars(tab) == [4]
 }
 
 test "pressing a bar plays from there, even in the middle of playing" {
@@ -50,11 +45,11 @@ test "pressing a bar plays from there, even in the middle of playing" {
   tab.click("Play")
   tab.click("Play from bar 21, G7")
   wait(100ms)
-  expect lit_bars(tab) == ["21"]
+  expect lit_bars(tab) == [21]
   melody = Speaker.play.calls[1].args.strikes.filter(it => it.voice == :music_box)
-  expect melody.map(it => (it.at_ms, it.key)) == [(600, 74), (1800, 72)]
+  expect melody.map(it => (it.at_ms, it.key)) == [(600, 74), (bar_time.ms(), 72)]
   wait(bar_time)
-  expect lit_bars(tab) == ["22"]
+  expect lit_bars(tab) == [22]
 }
 
 test "stopping, or changing what's played, hushes it" {
@@ -108,7 +103,7 @@ test "a new tempo stops it, and sets the pace next time" {
   expect Speaker.hush.calls.size == 1 and tab.is_visible("22 bars, 1:06")
   tab.click("Play")
   wait(5900ms)
-  expect lit_bars(tab) == ["2"]
+  expect lit_bars(tab) == [2]
 }
 
 test "a browser with no sound says so, and still shows the lullaby go by" {
@@ -116,7 +111,7 @@ test "a browser with no sound says so, and still shows the lullaby go by" {
   Speaker.play.answer_next(:unavailable)
   tab.click("Play")
   wait(2s)
-  expect tab.is_visible(role(:alert)) and lit_bars(tab) == ["2"]
+  expect tab.is_visible(role(:alert)) and lit_bars(tab) == [2]
 }
 
 test "listening in the editor takes over from the lullaby, and plays the tune alone" {
@@ -126,17 +121,10 @@ test "listening in the editor takes over from the lullaby, and plays the tune al
   wait(bar_time * 3 + 100ms)
   expect tab.texts(css(".sounding .number")) == ["4 ending"] and lit_bars(tab) == []
   melody = Speaker.play.calls[1].args.strikes.filter(it => it.voice == :music_box)
-  expect melody.size == 17 and melody[16].at_ms == 7 * 1800 and melody[16].strength == 1.0
+  expect melody.size == 17 and melody[16].at_ms == 7 * bar_time.ms() and melody[16].strength == 1.0
   tab.click("Enough")
   expect tab.count(css(".sounding")) == 0 and Speaker.hush.calls.size == 1
 }
-
-fn interrupt() {
-  Speaker.is_paused = true
-  wait(10ms)
-}
-
-fn alerts(tab: BrowserTab) -> List<Text> { tab.texts(css(".alert")) }
 
 test "an interruption stops the lullaby, wakes the toddler and names the bar" {
   set_time_limit(120s)
@@ -176,9 +164,9 @@ test "an interrupted lullaby goes on to bedtime from the bar that's pressed" {
   interrupt()
   expect alerts(tab) == ["The sound was interrupted at bar 11. Press that bar to go on."]
   tab.click("Play from bar 11, G7")
-  expect alerts(tab) == [] and lit_bars(tab) == ["11"]
+  expect alerts(tab) == [] and lit_bars(tab) == [11]
   wait(bar_time * 11 + 100ms)
-  expect lit_bars(tab) == ["22"] and Speaker.play.calls.size == 2
+  expect lit_bars(tab) == [22] and Speaker.play.calls.size == 2
   expect Speaker.play.calls[1].args.strikes == Speaker.play.calls[0].args.strikes
 }
 
@@ -216,7 +204,7 @@ test "a lullaby that began with no sound can't be interrupted" {
   interrupt()
   wait(bar_time)
   expect alerts(tab) == ["This browser wouldn't make a sound, so you can only watch."]
-  expect lit_bars(tab) == ["2"]
+  expect lit_bars(tab) == [2]
 }
 
 test "a change of beats that's turned down doesn't stop it" {
@@ -224,46 +212,5 @@ test "a change of beats that's turned down doesn't stop it" {
   tab.click("Play")
   tab.type("Beats", "2")
   tab.click("Keep them")
-  expect lit_bars(tab) == ["1"] and Speaker.hush.calls.is_empty()
-}
-
-test "a night with no presses waits at full volume, and hands every token back at bedtime" {
-  set_time_limit(120s)
-  tab = open_tab("/")
-  planned = chords_in(tab, ".bar")
-  tab.click("Let the toddler press")
-  expect chords_in(tab, ".bar") == "C F G7 C Am Dm G7 {"G7 ".repeat(14)}C"
-  expect tab.texts(css(".waiting .title")) == ["Waiting"] and tab.count(css(".waiting circle")) == 0
-  tab.click("Play")
-  wait(100ms)
-  for bar in 1..=21 {
-    name = if bar <= 7 { "The lullaby, as it was written" } else { "Waiting" }
-    expect caption(tab) == "{name}. Bar {bar} of 22, at 100% volume"
-    expect tab.count(css(".refused")) == 0
-    wait(bar_time)
-  }
-
-  expect caption(tab) == "The home chord, at last. Bar 22 of 22, at 100% volume"
-  for _ in 0..2 {
-    expect tab.count(css(".snore")) == 3 and tab.count(css(".coin.returned")) == 5
-    expect tab.texts(css(".refused")) == [2, 2, 1].map(n => "{n} handed back: not asked for")
-    wait(1m)
-  }
-
-  tab.click("Let the toddler press")
-  expect chords_in(tab, ".bar") == planned and tab.count(css(".refused")) == 0
-}
-
-test "turning the switch either way stops the music, and it's off at every load" {
-  set_time_limit(120s)
-  tab = open_tab("/")
-  for turns in 1..=3 {
-    tab.click("Play")
-    tab.click("Let the toddler press")
-    expect Speaker.hush.calls.size == turns and lit_bars(tab) == []
-  }
-
-  expect tab.is_checked("Let the toddler press")
-  tab.reload()
-  expect not tab.is_checked("Let the toddler press") and tab.count(css(".waiting")) == 0
+  expect lit_bars(tab) == [1] and Speaker.hush.calls.is_empty()
 }

@@ -1,7 +1,5 @@
-import ./helpers { Sketch, tune_of }
+import ./helpers { Sketch, tune_of, two_endings }
 import ./plan { latest_bedtime }
-
-const two_endings = "C:E-G,F:A-c,G7:BGF,C:E--,Am:EAc,Dm:A-F,G7:GFD,C:C--"
 
 // Every pair of a number of detours and a number of bars that the tokens could buy, found by trying
 // each offer both in and out.

@@ -1,6 +1,7 @@
 import test_tabs { BrowserTab, css, open_tab }
-import ./helpers { FakeSight, FakeSpeaker, chords_in, hole, notes_in, strength_of }
+import ./helpers { strength_of }
 import ./music
+import ./page_helpers { FakeSight, FakeSpeaker, bar_time, chords_in, hole, notes_in }
 import ./sight { Sight }
 import ./speaker { Speaker }
 import ./synth
@@ -110,14 +111,13 @@ test "the recording has the tune that the diagram shows, note for note" {
   expect heard.join(" ") == "-- Ac BG e- BG Ac BG A- c- B- G- e-"
 }
 
-// The first lullaby's bars last 1.8 seconds each.
 test "the recording has the rocking with no melody, and then a whole verse" {
   set_time_limit(120s)
   tab = open_tab("/")
   tab.type("Bedtime", "50")
   sound = recording(tab)
   heard = List.filled_by(12, bar => {
-    List.filled_by(3, beat => struck_at(sound, 1800 * bar + 600 * beat)).join("")
+    List.filled_by(3, beat => struck_at(sound, bar_time.ms() * (3 * bar + beat) / 3)).join("")
   })
 
   expect heard.join(" ") == "--- --- --- E-G A-c BGF E-- EAc A-F GFD C-- E-G"

@@ -1,7 +1,8 @@
 import test_tabs { BrowserTab, css, open_tab }
-import ./helpers { FakeSight, FakeSpeaker, Sketch, evening_of, hole, notes_in, tune_of }
+import ./helpers { Sketch, evening_of, tune_of }
 import ./music { Pitch }
 import ./notation
+import ./page_helpers { FakeSight, FakeSpeaker, hole, notes_in }
 import ./plan { Tokens }
 import ./sight { Sight }
 import ./speaker { Speaker }

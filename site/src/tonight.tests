@@ -2,9 +2,10 @@ import test_tabs { BrowserTab, css, open_tab }
 import ./arrangement { arrange }
 import ./detours { Token }
 import ./evening { Evening }
-import ./helpers { FakeSight, FakeSpeaker, Sketch, evening_of, fullest_evening }
+import ./helpers { Sketch, evening_of, fullest_evening }
 import ./music { Pitch }
 import ./night { Night }
+import ./page_helpers { FakeSight, FakeSpeaker, lit_bars }
 import ./plan { Bedtime, Plan, Tokens }
 import ./score { Played, expand }
 import ./sight { Sight }
@@ -113,7 +114,7 @@ test "the keyboard can play from a bar that doesn't open a detour" {
   tab.focus("Play from bar 1, C")
   tab.press("right")
   tab.press("enter")
-  expect tab.texts(css(".bar[aria-current] small")) == ["2"]
+  expect lit_bars(tab) == [2]
 }
 
 // The evenings have rocking, a verse, detours inside each other, and no detours at all.
