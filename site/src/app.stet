@@ -11,6 +11,7 @@ import ./sharing { Sharing }
 import ./sight { BrowserSight, Sight }
 import ./speaker { BrowserSpeaker, Speaker }
 import ./state
+import ./toddler
 import ./tonight { Tonight }
 
 // The site works from any folder.
@@ -52,7 +53,7 @@ view Page() {
     </header>
     <Nursery scene={player.scene}/>
     <Tonight/>
-    <Bargain plan={state.plan} night={state.night}/>
+    <Bargain plan={state.plan} night={toddler.night}/>
     <Editor tune={state.evening.tune}/>
     <Sharing/>
     <OfferQuestion/>

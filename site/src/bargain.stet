@@ -12,26 +12,27 @@ import ./words
 pub view Bargain(plan: Plan, night: Night?) {
   <section class="panel bargain" aria-label="Tokens and bedtime">
     <ul class="purse">
-      for token in Token.all {
-        <TokenRow plan={night?.bought else plan} token={token} is_pressed={night is not none}/>
-      }
+      for token in Token.all { <TokenRow token={token} plan={plan} night={night}/> }
     </ul>
     <BedtimeSlider plan={plan}/>
     <Reckoning plan={plan} waiting={night?.waiting_bars() else 0}/>
   </section>
 }
 
-view TokenRow(plan: Plan, token: Token, is_pressed: Bool) {
-  (given, spent) = (plan.tokens.count(token), plan.spent(token))
-  in_hand = state.in_hand(token)
-  handed_back = plan.handed_back(token) - in_hand
+view TokenRow(token: Token, plan: Plan, night: Night?) {
+  given = plan.tokens.count(token)
+  (spent, in_hand, handed_back) = match night {
+    some(it) => (it.bought.spent(token), it.in_hand(token), it.handed_back(token))
+    none => (plan.spent(token), 0, plan.unspent(token))
+  }
+
   tally = if in_hand > 0 { "{in_hand} in hand" } else { "{handed_back} handed back" }
 
   <li class="token-{token.name}">
     <div>
       <b>{words.excuse_for(token)}</b>
       if handed_back > 0 {
-        reason = if is_pressed { "not asked for" } else { words.reason_for(plan.refusal(token)) }
+        reason = if night is none { words.reason_for(plan.refusal(token)) } else { "not asked for" }
         <small class="refused">"{handed_back} handed back: {reason}"</small>
       } else {
         <small>"buys {words.effect_of(token)}"</small>

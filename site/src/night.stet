@@ -14,8 +14,9 @@ import ./score_proofs {
 }
 import ./tune { Tune }
 
-// `bought` has the detours that have been paid for so far.
-pub type Night { pub readonly bought: Plan, pub readonly score: List<Played> }
+// `bought` has the detours that have been paid for so far. A night is over while the latest bar to
+// be played is its last.
+pub type Night { pub readonly bought: Plan, pub readonly score: List<Played>, is_over: Bool }
   // The tune's last bar is on the bedtime bar, whatever has been pressed.
   claim @score.size == @bought.bedtime
   claim @score[@score.size - 1].part == :lullaby(@bought.tune.last_index())
@@ -35,7 +36,8 @@ pub type Night { pub readonly bought: Plan, pub readonly score: List<Played> }
 // It has the plan's rocking and verses, and waits for as long as its detours would have lasted.
 pub fn Night.new(plan: Plan) -> Night {
   claim never panics
-  claim result.bought == plan.unspent() and result.bought.detours.is_empty()
+  claim result.bought == plan.with_nothing_spent() and result.bought.detours.is_empty()
+  claim every token: Token { result.in_hand(token) == plan.tokens.count(token) }
   claim every at, played in result.score { played.is_spare() == (at < plan.spare_bars()) }
   claim has_whole_verses(result.score, plan)
 
@@ -50,14 +52,33 @@ pub fn Night.new(plan: Plan) -> Night {
   prove lullaby_in(score) == tune.bars[..last]
   prove spare_in(score) + waiting_in(score) == plan.bedtime - tune.bars.size
   score.push(at_first(tune.bars[last], :lullaby(last)))
-  Night { bought: plan.unspent(), score }
+  Night { bought: plan.with_nothing_spent(), score, is_over: false }
 }
 
 fn at_first(bar: Bar, part: Part) -> Played { Played { bar, part, delays: 0 } }
 
 pub fn Night.waiting_bars(self) -> Int { @score.count(it => it.is_waiting()) }
 
-pub fn Night.in_hand(self, token: Token) -> Int { @bought.handed_back(token) }
+pub fn Night.in_hand(self, token: Token) -> Int {
+  if @is_over { 0 } else { @bought.unspent(token) }
+}
+
+pub fn Night.handed_back(self, token: Token) -> Int {
+  claim @bought.spent(token) + @in_hand(token) + result == @bought.tokens.count(token)
+
+  if @is_over { @bought.unspent(token) } else { 0 }
+}
+
+// The score's bar `at` begins. The last bar hands the unspent tokens back, and any other puts them
+// in hand again.
+pub fn Night.reach(edit self, at: Int) {
+  claim identical(@bought, old @bought) and identical(@score, old @score)
+  claim every token: Token {
+    if at == @score.size - 1 { @in_hand(token) == 0 } else { @handed_back(token) == 0 }
+  }
+
+  @is_over = at == @score.size - 1
+}
 
 // Spends a token while the score's bar `at` is sounding, or else says why it can't be spent.
 pub fn Night.press(edit self, token: Token, at: Int) -> Refusal? {
@@ -67,6 +88,7 @@ pub fn Night.press(edit self, token: Token, at: Int) -> Refusal? {
   // No bar that has begun is changed, and bedtime stays where it was.
   claim @score[..at + 1] == (old @score)[..at + 1] and @score.size == old @score.size
   claim @bought.tune == old @bought.tune and @bought.tokens == old @bought.tokens
+  claim not @is_over
 
   claim match (old self).choice(token, at) {
     some(detour) => result is none

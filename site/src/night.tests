@@ -46,6 +46,15 @@ test "the reason for a refusal counts only the endings that haven't begun" {
   expect night.press(:water, 0) == :every_way_used
 }
 
+test "the last bar hands back the tokens in hand, and an earlier bar returns them" {
+  var night = night_of("{two_endings}~2~2~1~22~100")
+  expect night.press(:water, 0) is none
+  for (at, in_hand, handed_back) in [(20, 1, 0), (21, 0, 1), (3, 1, 0)] {
+    night.reach(at)
+    expect night.in_hand(:water) == in_hand and night.handed_back(:water) == handed_back
+  }
+}
+
 // This is a slow model, written from README.md's rules for a press. It keeps only what each bar is
 // for.
 data Model { plan: Plan, parts: List<Part>, hand: List<Token> }

@@ -1,4 +1,4 @@
-// Which tokens are spent on which detours, and which are handed back.
+// Which tokens are spent on which detours, and why the others aren't.
 import ./detours { Detour, Token, ways }
 import ./endings
 import ./tune { Tune }
@@ -75,8 +75,7 @@ pub fn Plan.new(tune: Tune, tokens: Tokens, bedtime: Bedtime, wishes: [Detour]) 
   plan
 }
 
-// The same bargain, with every token still in hand.
-pub fn Plan.unspent(self) -> Plan { Plan { ..self, detours: [] } }
+pub fn Plan.with_nothing_spent(self) -> Plan { Plan { ..self, detours: [] } }
 
 spec fn Plan.has_excuse_to_skip(self, detour: Detour) -> Bool {
   not detour.fits(@tune)
@@ -100,7 +99,7 @@ fn Plan.allows(self, detour: Detour) -> Bool {
   detour.fits(@tune)
     and ways.has(detour.way)
     and not @detours.has(detour)
-    and @handed_back(detour.token()) > 0
+    and @unspent(detour.token()) > 0
     and detour.length() <= @spare_bars()
 }
 
@@ -129,7 +128,7 @@ pub fn Plan.rocking_bars(self) -> Int {
 
 pub fn Plan.spent(self, token: Token) -> Int { @detours.count(it => it.token() == token) }
 
-pub fn Plan.handed_back(self, token: Token) -> Int {
+pub fn Plan.unspent(self, token: Token) -> Int {
   claim result >= 0 and result + @spent(token) == @tokens.count(token)
 
   @tokens.count(token) - @spent(token)
@@ -165,5 +164,5 @@ pub fn Plan.refusal(self, token: Token, from: Int = 0) -> Refusal {
 }
 
 pub fn Plan.is_short_of_time(self) -> Bool {
-  Token.all.any(token => @handed_back(token) > 0 and @refusal(token) == :no_time)
+  Token.all.any(token => @unspent(token) > 0 and @refusal(token) == :no_time)
 }

@@ -21,7 +21,7 @@ test "a wish is refused if it doesn't fit, repeats another, costs too much or ta
   plan = Plan(tune_of(short_tune), Tokens { water: 1, story: 2, bear: 1 }, 9, wishes)
   expect plan.detours == [wishes[2], wishes[4], wishes[7]]
   expect plan.spare_bars() == 0
-  expect Token.all.map(token => plan.handed_back(token)) == [0, 1, 0]
+  expect Token.all.map(token => plan.unspent(token)) == [0, 1, 0]
 }
 
 test "a wish is refused if it isn't one of the ways on offer, though its chord would fit" {

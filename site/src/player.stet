@@ -3,11 +3,13 @@ import ./arrangement { Strike, arrange, chime, strum }
 import ./detours { Token }
 import ./leaving
 import ./music { Chord, Pitch }
-import ./plan { Refusal }
+import ./night { Night }
 import ./scene { Scene, scene_at }
 import ./score { Played, without_detours }
+import ./showing
 import ./speaker { Speaker }
 import ./state
+import ./toddler
 
 type Phase = awake | rehearsing(at: Int) | singing(at: Int) | interrupted(at: Int) | asleep
 
@@ -25,11 +27,8 @@ var follows_sound = false
 // The bar that the latest playing began with.
 var first_bar = 0
 
-// Why the toddler's latest press bought nothing.
-pub var refusal: Refusal? = none
-
 // The score may get shorter a moment before the playing stops.
-pub live current_bar = if @phase is :singing(at) and at < state.score.size {
+pub live current_bar = if @phase is :singing(at) and at < showing.score.size {
   some(at)
 } else {
   none
@@ -40,21 +39,23 @@ pub live rehearsed_bar = if @phase is :rehearsing(at) { some(at) } else { none }
 pub live interrupted_bar = if @phase is :interrupted(at) { some(at) } else { none }
 
 pub live scene = match @current_bar {
-  some(at) => scene_at(state.score, at)
-  none if @phase == :asleep => scene_at(state.score, state.score.size - 1)
+  some(at) => scene_at(showing.score, at)
+  none if @phase == :asleep => scene_at(showing.score, showing.score.size - 1)
   none => Scene {}
 }
 
-pub fn play(from: Int) { perform(state.score, from) }
+pub fn play(from: Int) { perform(showing.score, from) }
 
 // Hearing the tune without its detours doesn't cost the toddler's night, which can be brought back.
 pub fn play_afresh() {
-  if state.shows_night { state.start_afresh() }
+  if showing.is_night { toddler.start_afresh() }
   play(0)
 }
 
 // Plays just the tune that the parent is writing.
-pub fn rehearse() { perform(without_detours(state.score), 0, is_rehearsal: true) }
+pub fn rehearse() {
+  perform(without_detours(showing.score), 0, is_rehearsal: true)
+}
 
 action perform(score: List<Played>, from: Int, is_rehearsal: Bool = false) {
   restart if running
@@ -63,9 +64,9 @@ action perform(score: List<Played>, from: Int, is_rehearsal: Bool = false) {
   bar_time = Duration.from_ms(beat_ms * state.evening.tune.meter.beats)
   reach(from, is_rehearsal)
   @first_bar = from
-  @refusal = none
+  toddler.forget_refusal()
   @may_be_sounding = true
-  bar_ms = if state.shows_night and not is_rehearsal { some(bar_time.ms()) } else { none }
+  bar_ms = if showing.is_night and not is_rehearsal { some(bar_time.ms()) } else { none }
   @is_silent = await Speaker.play(arrange(score[from..], beat_ms), bar_ms) is not :playing
   @follows_sound = not @is_silent
 
@@ -82,27 +83,23 @@ action perform(score: List<Played>, from: Int, is_rehearsal: Bool = false) {
 
 fn reach(at: Int, is_rehearsal: Bool) {
   @phase = if is_rehearsal { :rehearsing(at) } else { :singing(at) }
-  if not is_rehearsal { state.reach_bar(at) }
+  if showing.is_night and not is_rehearsal { toddler.reach(at) }
 }
 
 pub fn can_spend(token: Token) -> Bool {
-  state.shows_night and @current_bar is not none and state.in_hand(token) > 0
+  showing.is_night and @current_bar is not none and toddler.in_hand(token) > 0
 }
 
-// The night changes only if the speaker can still change too. Otherwise the press counts as made in
-// the next bar.
 pub fn spend(token: Token) {
   if not can_spend(token) { return }
-  for at in (@current_bar else return)..state.score.size {
-    var night = state.night else return
-    @refusal = night.press(token, at)
-    if @refusal is not none { return }
-    strikes = arrange(night.score[@first_bar..], state.evening.beat_ms())
-    if Speaker.revise(strikes, at + 1 - @first_bar) is :revised {
-      state.keep_night(night)
-      return
-    }
-  }
+  toddler.press(token, @current_bar else return, (night, at) => revise(night, at))
+}
+
+// Has the speaker go on with this night after the bar `at`. Returns false if it's too late for
+// that.
+fn revise(night: Night, at: Int) -> Bool {
+  strikes = arrange(night.score[@first_bar..], state.evening.beat_ms())
+  Speaker.revise(strikes, at + 1 - @first_bar) is :revised
 }
 
 pub fn stop() {
@@ -126,10 +123,9 @@ action try_out(strikes: List<Strike>) {
 
 // What's heard must never differ from what's shown.
 task stop_at_any_change {
-  restart on state.evening, state.hides_detours, state.lets_toddler_press
+  restart on state.evening, showing.hides_detours, toddler.may_press
 
   stop()
-  @refusal = none
 }
 
 task stop_when_interrupted {

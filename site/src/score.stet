@@ -68,9 +68,9 @@ pub fn expand(plan: Plan) -> List<Played> {
     }
   }
 
-  // Every token is either heard or handed back.
+  // Every token is either heard or unspent, and so handed back.
   claim every token: Token {
-    spent_in(result, token) + plan.handed_back(token) == plan.tokens.count(token)
+    spent_in(result, token) + plan.unspent(token) == plan.tokens.count(token)
   }
 
   var score = rocking_and_verses(plan)

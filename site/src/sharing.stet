@@ -5,6 +5,7 @@ import router
 import widgets/toasts
 import ./arrangement { arrange }
 import ./evening { Evening }
+import ./showing
 import ./state
 import ./synth
 import ./wav
@@ -40,8 +41,8 @@ fn copy_link() {
 }
 
 fn download() {
-  strikes = arrange(state.score, state.evening.beat_ms())
-  samples = if state.shows_night { synth.render_streamed(strikes) } else { synth.render(strikes) }
+  strikes = arrange(showing.score, state.evening.beat_ms())
+  samples = if showing.is_night { synth.render_streamed(strikes) } else { synth.render(strikes) }
   file = Uint8Array(wav.encode(samples, synth.sample_rate))
   Files.download(File([file], "lullaby.wav", type: "audio/wav"))
 }

@@ -4,9 +4,8 @@ import storage
 import extra/undo
 import ./detours { Token }
 import ./evening { Evening, Tempo }
-import ./night { Night }
 import ./plan { Bedtime, TokenCount }
-import ./score { expand, without_detours }
+import ./showing
 import ./songbook { Song, loses_work, usual_tokens }
 import ./tune { Meter, Tune }
 
@@ -21,17 +20,8 @@ pub type Version { evening: Evening, openings: Int }
 
 pub var offered: Offer? = none
 pub var pending_trim: Trim? = none
-pub var hides_detours = false
-pub var lets_toddler_press = false
-
-// This is true once the night has reached its last bar, where unspent tokens are handed back.
-var is_night_over = false
-
 pub var history = undo.History<Version>.new()
 var openings = 0
-
-// The night as the toddler's latest press left it. It's no edit, so it's never saved.
-var pressed: Night? = none
 
 // Undo would erase what another tab has written, so it starts afresh when one does.
 live saved =
@@ -41,17 +31,6 @@ pub live is_save_unreadable = @saved.is_unreadable
 
 pub live evening = Evening.from_code(@saved.value) else Song.own.evening(usual_tokens)
 pub live plan = @evening.plan()
-
-// This is none unless the toddler may press.
-pub live night = if @lets_toddler_press { some(@pressed else Night(@plan)) } else { none }
-
-live expanded = @night?.score else expand(@plan)
-
-// The bars that are drawn and played.
-pub live score = if @hides_detours { without_detours(@expanded) } else { @expanded }
-
-// Whether the score is one that the toddler's presses can change.
-pub live shows_night = @lets_toddler_press and not @hides_detours
 
 // The slot keeps a copy of any text that this refuses, before it saves over it.
 fn read_saved(text: Str) -> Text? {
@@ -151,33 +130,5 @@ fn change(make_change: fn(edit Evening)) {
   var changed = copy @evening
   make_change(edit changed)
   @saved.set(changed.code())
-  @hides_detours = false
-}
-
-pub fn hide_detours(is_hidden: Bool) { @hides_detours = is_hidden }
-
-pub fn let_toddler_press(is_on: Bool) {
-  @lets_toddler_press = is_on
-  @hides_detours = false
-}
-
-pub fn reach_bar(at: Int) {
-  if @shows_night { @is_night_over = at == @score.size - 1 }
-}
-
-pub fn in_hand(token: Token) -> Int {
-  if @night is some(night) and not @is_night_over { night.in_hand(token) } else { 0 }
-}
-
-pub fn keep_night(take night: Night) { @pressed = night }
-
-pub fn start_afresh() {
-  @pressed = none
-  @is_night_over = false
-}
-
-task start_afresh_at_any_change {
-  restart on @evening, @lets_toddler_press
-
-  start_afresh()
+  showing.hide_detours(false)
 }

@@ -18,13 +18,13 @@ fn handed_over(link: Str = "/") -> BrowserTab {
 }
 
 // Waits until early in a bar, counting from 1.
-fn reach(tab: BrowserTab, bar: Int) {
+fn wait_for_bar(tab: BrowserTab, bar: Int) {
   wait(bar_time * (bar - lit_bars(tab)[0]) + 10ms)
   expect lit_bars(tab) == [bar]
 }
 
 // A button that doesn't work just now can still be pressed.
-fn press(tab: BrowserTab, names: Str) {
+fn ask_for(tab: BrowserTab, names: Str) {
   for name in names.words() { tab.press_in(css("button[aria-label={name}]"), "enter") }
 }
 
@@ -91,7 +91,7 @@ test "turning the switch either way stops the music, and it's off at every load"
 test "the buttons show the tokens in hand, and do nothing before Play" {
   expect open_tab("/").count(css(".ask")) == 0
   tab = handed_over()
-  press(tab, "Water Story Bear")
+  ask_for(tab, "Water Story Bear")
   expect chords_of_night(tab) == fresh and hand(tab) == [2, 2, 1] and handed_back(tab) == ""
   expect tab.count(css(".ask[aria-disabled=true]")) == 3
 }
@@ -100,12 +100,12 @@ test "a bear that's asked for in bar 2 stalls the first ending" {
   set_time_limit(120s)
   tab = handed_over()
   tab.click("Play")
-  reach(tab, 2)
+  wait_for_bar(tab, 2)
   tab.click("Bear")
   expect chords_of_night(tab) == "C F G7 F F G7 G7 C Am Dm G7 (10 G7) C" and hand(tab) == [2, 2, 0]
   expect reckoning(tab) == "8 bars of lullaby + 4 of stalling + 10 of waiting"
   expect tab.count(css(".token-bear .coin.spent")) == 1 and tab.count(css(".coin.held")) == 4
-  reach(tab, 4)
+  wait_for_bar(tab, 4)
   expect caption(tab) == "Bear: 2 bars stretched into 4. Bar 4 of 22, at 82% volume"
   expect text_of(tab, ".speech") == "Wheeere's Beeear?"
   expect Speaker.play.calls.size == 1 and Speaker.hush.calls.is_empty()
@@ -115,14 +115,14 @@ test "every token that's pressed in bar 1 is spent, and a press with none does n
   set_time_limit(120s)
   tab = handed_over()
   tab.click("Play")
-  press(tab, "Water Water Story Story Bear Bear")
+  ask_for(tab, "Water Water Story Story Bear Bear")
   expect chords_of_night(tab) == "C F G7 Am G7 F G7 G7 F F G7 G7 C Am Dm G7 A♭ G7 (3 G7) C"
   expect chords_in(tab, ".lullaby > .token-water > .bar") == "Am G7 A♭ G7"
   expect chords_in(tab, ".token-water > .token-story > .bar") == "F G7"
   expect chords_in(tab, ".token-story > .token-story > .bar") == "G7"
   expect chords_in(tab, ".token-story > .token-story > .token-bear > .bar") == "F F G7 G7"
   expect hand(tab) == [0, 0, 0] and handed_back(tab) == ""
-  reach(tab, 22)
+  wait_for_bar(tab, 22)
   expect text_of(tab, ".caption small") == "Bar 22 of 22, at 38% volume"
   expect tab.count(css(".refused")) == 0
 }
@@ -131,25 +131,25 @@ test "late presses take the earliest free bars, until there's no time" {
   set_time_limit(120s)
   tab = handed_over()
   tab.click("Play")
-  reach(tab, 4)
-  press(tab, "Water")
+  wait_for_bar(tab, 4)
+  ask_for(tab, "Water")
   expect chords_of_night(tab) == "C F G7 C Am Dm G7 A♭ G7 (12 G7) C"
-  reach(tab, 12)
-  press(tab, "Story")
+  wait_for_bar(tab, 12)
+  ask_for(tab, "Story")
   expect chords_of_night(tab) == "C F G7 C Am Dm G7 A♭ G7 (3 G7) Am Dm G7 (6 G7) C"
   expect bars_in(tab, ".token-water > .waiting .bar") == "10-12"
-  reach(tab, 20)
-  press(tab, "Bear")
+  wait_for_bar(tab, 20)
+  ask_for(tab, "Bear")
   expect handed_back(tab) == "Handed back: no time for it" and hand(tab) == [1, 1, 1]
-  press(tab, "Story")
+  ask_for(tab, "Story")
   expect handed_back(tab) == ""
   expect chords_of_night(tab) == "C F G7 C Am Dm G7 A♭ G7 (3 G7) Am Dm G7 (5 G7) G7 C"
-  reach(tab, 21)
+  wait_for_bar(tab, 21)
   expect caption(tab) == "Story: back 1 bar for another approach. Bar 21 of 22, at 56% volume"
-  reach(tab, 22)
+  wait_for_bar(tab, 22)
   expect tab.texts(css(".token-water .refused, .token-bear .refused"))
     == ["1 handed back: not asked for", "1 handed back: not asked for"]
-  press(tab, "Water")
+  ask_for(tab, "Water")
   expect tab.count(css(".refused")) == 2 and hand(tab) == [0, 0, 0]
   expect handed_back(tab) == ""
 }
@@ -158,16 +158,16 @@ test "the night outlasts an interruption, Stop and removing the detours, until P
   set_time_limit(120s)
   tab = handed_over()
   tab.click("Play")
-  reach(tab, 2)
-  press(tab, "Bear")
-  reach(tab, 5)
+  wait_for_bar(tab, 2)
+  ask_for(tab, "Bear")
+  wait_for_bar(tab, 5)
   interrupt()
   expect alerts(tab) == ["The sound was interrupted at bar 5. Press that bar to go on."]
   expect chords_in(tab, ".token-bear > .bar") == "F F G7 G7"
   tab.click("Play from bar 5, F")
-  press(tab, "Water")
+  ask_for(tab, "Water")
   expect bars_in(tab, ".token-bear > .token-water .bar") == "8-9"
-  reach(tab, 8)
+  wait_for_bar(tab, 8)
   expect text_of(tab, ".caption small") == "Bar 8 of 22, at 68% volume"
   tab.click("Stop")
   tab.click("Remove the detours")
@@ -186,8 +186,8 @@ test "a press during the rocking counts, and a change starts the night afresh" {
   tab.type("Bedtime", "30")
   expect chords_of_night(tab) == "(7 C) C F G7 C Am Dm G7 (15 G7) C"
   tab.click("Play")
-  reach(tab, 2)
-  press(tab, "Story")
+  wait_for_bar(tab, 2)
+  ask_for(tab, "Story")
   expect chords_of_night(tab) == "(7 C) C F G7 F G7 C Am Dm G7 (13 G7) C"
   tab.click("Give a bear token")
   expect Speaker.hush.calls.size == 1 and tab.is_visible("Play")
@@ -199,10 +199,10 @@ test "a tune whose last bar is no ending waits on C, with nothing left to stall"
   tab = handed_over()
   tab.click("Add a bar")
   tab.click("Play")
-  press(tab, "Water Water")
+  ask_for(tab, "Water Water")
   expect chords_of_night(tab) == "C F G7 Am G7 C Am Dm G7 A♭ G7 C (9 C) C"
-  reach(tab, 13)
-  press(tab, "Story")
+  wait_for_bar(tab, 13)
+  ask_for(tab, "Story")
   expect handed_back(tab) == "Handed back: no ending to stall"
 }
 
@@ -216,7 +216,7 @@ test "a press that comes too late for the speaker counts as made in the next bar
   tab = handed_over()
   tab.click("Play from bar {bar}, G7")
   Speaker.revise.answer_next(:too_late)
-  press(tab, "Story")
+  ask_for(tab, "Story")
   expect chords_of_night(tab) == expected and handed_back(tab) == said
 }
 
@@ -224,7 +224,7 @@ test "a press that comes too late for the speaker counts as made in the next bar
 fn refused_night() -> BrowserTab {
   tab = handed_over()
   tab.click("Play from bar 20, G7")
-  press(tab, "Story Bear")
+  ask_for(tab, "Story Bear")
   expect handed_back(tab) == "Handed back: no time for it"
   tab
 }
@@ -233,7 +233,7 @@ test "a refusal outlasts Stop and bedtime, and goes at the next playing or chang
   set_time_limit(120s)
   tab = refused_night()
   if each(true, false) { tab.click("Stop") } else { wait(10s) }
-  press(tab, "Water")
+  ask_for(tab, "Water")
   expect handed_back(tab) == "Handed back: no time for it"
   tab.click(each("Play", "Play from bar 2, F", "Listen", "Give a bear token", "Remove the detours"))
   expect handed_back(tab) == ""
@@ -273,7 +273,7 @@ test "the buttons don't work while the tune plays alone, and that doesn't cost t
   tab = refused_night()
   pressed = chords_of_night(tab)
   for label in each("Remove the detours,Play", "Listen").split(',') { tab.click(label) }
-  press(tab, "Water")
+  ask_for(tab, "Water")
   wait(20s)
   if tab.is_checked("Remove the detours") { tab.click("Remove the detours") }
   expect chords_of_night(tab) == pressed

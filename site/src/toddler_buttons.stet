@@ -2,8 +2,8 @@
 import browser
 import ./detours { Token }
 import ./player
-import ./state
 import ./taps { Finger, Taps }
+import ./toddler
 import ./token_icon { TokenIcon }
 import ./words
 
@@ -11,7 +11,7 @@ pub view ToddlerButtons() {
   <div class="asking" role="group" aria-label="The toddler's tokens">
     for token in Token.all { <TokenButton token={token}/> }
     <p class="handed-back" role="status">
-      if player.refusal is some(refusal) { "Handed back: {words.reason_for(refusal)}" }
+      if toddler.refusal is some(refusal) { "Handed back: {words.reason_for(refusal)}" }
     </p>
   </div>
 }
@@ -19,7 +19,7 @@ pub view ToddlerButtons() {
 // A button that's really disabled would lose the keyboard's focus with its last token.
 view TokenButton(token: Token) {
   var taps = Taps()
-  in_hand = state.in_hand(token)
+  in_hand = toddler.in_hand(token)
 
   // A browser sends no click while another finger is down, and no pointer events once one has
   // scrolled the page. So taps are read from the touches.

@@ -3,7 +3,9 @@ import icons { Icon }
 import ./diagram { Diagram }
 import ./evening { fastest_tempo, slowest_tempo }
 import ./player
+import ./showing
 import ./state
+import ./toddler
 import ./toddler_buttons { ToddlerButtons }
 import ./words
 
@@ -27,8 +29,8 @@ pub view Tonight() {
         <input
           type="checkbox"
           role="switch"
-          checked={state.hides_detours}
-          on.change={state.hide_detours(checked)}
+          checked={showing.hides_detours}
+          on.change={showing.hide_detours(checked)}
         />
         "Remove the detours"
       </label>
@@ -36,13 +38,13 @@ pub view Tonight() {
         <input
           type="checkbox"
           role="switch"
-          checked={state.lets_toddler_press}
-          on.change={state.let_toddler_press(checked)}
+          checked={toddler.may_press}
+          on.change={showing.let_toddler_press(checked)}
         />
         "Let the toddler press"
       </label>
     </div>
-    if state.lets_toddler_press { <ToddlerButtons/> }
+    if toddler.may_press { <ToddlerButtons/> }
     if player.is_silent {
       <p class="alert warning" role="alert">
         "This browser wouldn't make a sound, so you can only watch."
@@ -53,7 +55,7 @@ pub view Tonight() {
         "The sound was interrupted at bar {at + 1}. Press that bar to go on."
       </p>
     }
-    <Diagram score={state.score} current={player.current_bar} on.pick={player.play(value)}/>
+    <Diagram score={showing.score} current={player.current_bar} on.pick={player.play(value)}/>
   </section>
 }
 
@@ -66,12 +68,12 @@ view PlayButton() {
 }
 
 view Caption() {
-  bars = state.score.size
+  bars = showing.score.size
   seconds = bars * state.evening.tune.meter.beats * state.evening.beat_ms() / 1000
 
   <p class="caption">
     if player.current_bar is some(at) {
-      played = state.score[at]
+      played = showing.score[at]
       <b>{words.describe(played, at == bars - 1)}</b>
       <small>"Bar {at + 1} of {bars}, at {played.loudness()}% volume"</small>
     } else {
