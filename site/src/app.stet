@@ -6,13 +6,14 @@ import ./bargain { Bargain }
 import ./editor { Editor }
 import ./nursery { Nursery }
 import ./player
-import ./question { OfferQuestion, TrimQuestion }
+import ./replacing { OfferQuestion }
 import ./sharing { Sharing }
 import ./sight { BrowserSight, Sight }
 import ./speaker { BrowserSpeaker, Speaker }
 import ./state
 import ./toddler
 import ./tonight { Tonight }
+import ./trimming { TrimQuestion }
 
 // The site works from any folder.
 const config = site.Config { base: "./" }

@@ -4,10 +4,12 @@ import widgets/menus
 import ./findings { Findings }
 import ./harmony { harmonize }
 import ./player
+import ./replacing
 import ./roll { Roll }
 import ./scrolling
 import ./songbook { Song }
 import ./state
+import ./trimming
 import ./tune { Meter, Tune, fewest_bars, most_bars }
 
 pub view Editor(tune: Tune) {
@@ -80,13 +82,13 @@ view SongMenu() {
 }
 
 fn start_from(song: Song) {
-  state.offer(song.evening(state.evening.tokens), "Start from “{song.title}”?")
+  replacing.offer(song.evening(state.evening.tokens), "Start from “{song.title}”?")
 }
 
 view Shape(tune: Tune) {
   <label class="tools">
     "Beats"
-    <select value={tune.meter} on.change={state.choose_meter(value)}>
+    <select value={tune.meter} on.change={trimming.choose_meter(value)}>
       for meter in Meter.all { <option value={meter.name}>{meter.label}</option> }
     </select>
   </label>

@@ -1,8 +1,10 @@
 // The page's fakes, and the ways in which tests use it and read it back. Bars count from 1 here.
-import test_tabs { BrowserTab, css, wait }
+import test_tabs { BrowserTab, css, open_tab, wait }
 import ./arrangement { Strike }
+import ./evening { Evening }
 import ./music { Pitch }
 import ./sight { Sight }
+import ./songbook { Song }
 import ./speaker { Speaker }
 
 // This tells `interrupt` which fake is meant. Each file of tests still provides its own.
@@ -99,4 +101,20 @@ pub fn notes_in(tab: BrowserTab, bar: Int) -> Text {
   })
 
   punched.map(note => "{note?.letter else '-'}").join("")
+}
+
+pub fn start_from(tab: BrowserTab, song: Song) {
+  tab.click("Start from")
+  tab.click(song.title)
+}
+
+// A tab in which this evening has been saved.
+pub fn tab_with(evening: Evening) -> BrowserTab {
+  tab = open_tab("/")
+  tab.store(:local, "evening", "\"{evening.code()}\"")
+  tab
+}
+
+pub fn kept_in(tab: BrowserTab) -> Evening? {
+  Evening.from_code((try tab.stored(:local, "evening")).replace("\"", ""))
 }

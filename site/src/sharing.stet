@@ -5,6 +5,7 @@ import router
 import widgets/toasts
 import ./arrangement { arrange }
 import ./evening { Evening }
+import ./replacing
 import ./showing
 import ./state
 import ./synth
@@ -15,7 +16,7 @@ task open_link {
 
   if router.fragment().is_empty() { return }
   match Evening.from_code(router.fragment()) {
-    some(shared) => state.offer(shared, "Open the shared lullaby?")
+    some(shared) => replacing.offer(shared, "Open the shared lullaby?")
     none => toasts.show("That link is damaged, so it wasn't opened.", kind: :error)
   }
 

@@ -6,20 +6,12 @@ import ./detours { Token }
 import ./evening { Evening, Tempo }
 import ./plan { Bedtime, TokenCount }
 import ./showing
-import ./songbook { Song, loses_work, usual_tokens }
-import ./tune { Meter, Tune }
-
-// A song or a link's lullaby, which waits while the parent is asked about it.
-pub data Offer { evening: Evening, question: Text }
-
-// A change of beats that would drop some of this tune's notes, and waits for the parent's answer.
-pub data Trim { tune: Tune, meter: Meter }
+import ./songbook { Song, usual_tokens }
+import ./tune { Tune }
 
 // A step for Undo. `openings` is how many songs and links had been opened by then.
 pub type Version { evening: Evening, openings: Int }
 
-pub var offered: Offer? = none
-pub var pending_trim: Trim? = none
 pub var history = undo.History<Version>.new()
 var openings = 0
 
@@ -52,47 +44,13 @@ pub fn change_tune(make_change: fn(edit Tune)) {
   change(it => it.tune = changed)
 }
 
-pub fn choose_meter(meter: Meter) {
-  tune = latest_tune()
-  if tune.notes_dropped_by(meter) == 0 {
-    change_tune(it => it.set_meter(meter))
-  } else {
-    @pending_trim = Trim { tune, meter }
-  }
-}
-
-pub fn accept_trim() {
-  trim = @pending_trim.take() else return
-  if latest_tune() == trim.tune { change_tune(it => it.set_meter(trim.meter)) }
-}
-
-pub fn decline_trim() { @pending_trim = none }
-
-// The question counted one tune's notes, so it can't stand for another's.
-task withdraw_trim {
-  run while @pending_trim is some(trim) and trim.tune != @evening.tune
-
-  decline_trim()
-}
-
 // Another tab may have written notes that this one hasn't heard of yet.
-fn latest_tune() -> Tune {
+pub fn latest_tune() -> Tune {
   @saved.read_again()
   @evening.tune
 }
 
-// Undo doesn't outlast the tab, so the parent is asked before their own work is replaced.
-pub fn offer(evening: Evening, question: Str) {
-  if loses_work(@evening, evening) { @offered = Offer { evening, question } } else { open(evening) }
-}
-
-pub fn accept_offer() {
-  if @offered.take() is some(accepted) { open(accepted.evening) }
-}
-
-pub fn decline_offer() { @offered = none }
-
-fn open(opened: Evening) {
+pub fn open(opened: Evening) {
   if opened != @evening {
     @history.record(current_version())
     @openings += 1

@@ -1,8 +1,6 @@
 // The first lullaby, with time to spare.
 import test_tabs { BrowserTab, css, open_tab, wait }
-import ./page_helpers {
-  FakeSight, FakeSpeaker, bar_time, bars_in, caption, chords_in, numbers_of, reckoning,
-}
+import ./page_helpers { FakeSight, FakeSpeaker, bar_time, bars_in, caption, chords_in, numbers_of, reckoning }
 import ./sight { Sight }
 import ./speaker { Speaker }
 
