@@ -4,13 +4,14 @@ import widgets/shortcuts { Command }
 import widgets/toasts
 import ./bargain { Bargain }
 import ./editor { Editor }
+import ./edits
 import ./nursery { Nursery }
 import ./player
 import ./replacing { OfferQuestion }
+import ./saved
 import ./sharing { Sharing }
 import ./sight { BrowserSight, Sight }
 import ./speaker { BrowserSpeaker, Speaker }
-import ./state
 import ./toddler
 import ./tonight { Tonight }
 import ./trimming { TrimQuestion }
@@ -32,8 +33,8 @@ var listener = shortcuts.Listener()
 fn run_shortcut(event: KeyEvent) {
   shortcut = @listener.press(event, commands) else return
   match shortcut {
-    :undo => state.undo_edit()
-    :redo => state.redo_edit()
+    :undo => edits.undo()
+    :redo => edits.redo()
   }
 }
 
@@ -46,7 +47,7 @@ view Page() {
       <p class="muted">
         "Give a toddler tokens for putting off the last chord. It still arrives at bedtime."
       </p>
-      if state.is_save_unreadable {
+      if saved.is_unreadable {
         <p class="alert warning" role="alert">
           "Your saved lullaby couldn't be read, so this one stands in for it."
         </p>
@@ -54,8 +55,8 @@ view Page() {
     </header>
     <Nursery scene={player.scene}/>
     <Tonight/>
-    <Bargain plan={state.plan} night={toddler.night}/>
-    <Editor tune={state.evening.tune}/>
+    <Bargain plan={saved.plan} night={toddler.night}/>
+    <Editor tune={saved.evening.tune}/>
     <Sharing/>
     <OfferQuestion/>
     <TrimQuestion/>

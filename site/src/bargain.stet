@@ -1,10 +1,10 @@
 // What the parent and the toddler agree on, which is the tokens and the bedtime.
 import icons { Icon }
 import ./detours { Token }
+import ./edits
 import ./night { Night }
 import ./plan { Plan, latest_bedtime, most_tokens }
 import ./search
-import ./state
 import ./token_icon { TokenIcon }
 import ./words
 
@@ -43,7 +43,7 @@ view TokenRow(token: Token, plan: Plan, night: Night?) {
         class="icon ghost"
         aria-label="Take a {token.name} token"
         disabled={given == 0}
-        on.click={state.set_tokens(token, given - 1)}
+        on.click={edits.set_tokens(token, given - 1)}
       >
         <Icon name={icons.minus}/>
       </button>
@@ -63,7 +63,7 @@ view TokenRow(token: Token, plan: Plan, night: Night?) {
         class="icon ghost"
         aria-label="Give a {token.name} token"
         disabled={given == most_tokens}
-        on.click={state.set_tokens(token, given + 1)}
+        on.click={edits.set_tokens(token, given + 1)}
       >
         <Icon name={icons.plus}/>
       </button>
@@ -80,7 +80,7 @@ view BedtimeSlider(plan: Plan) {
       min={plan.tune.bars.size}
       max={latest_bedtime}
       value={plan.bedtime}
-      on.input={state.set_bedtime(value)}
+      on.input={edits.set_bedtime(value)}
     />
   </div>
 }
@@ -102,10 +102,10 @@ view Reckoning(plan: Plan, waiting: Int) {
     </p>
     if plan.is_short_of_time() {
       later = search.bedtime_for_all(plan.tune, plan.tokens)
-      <button class="small" on.click={state.set_bedtime(later)}>"Stay up until bar {later}"</button>
+      <button class="small" on.click={edits.set_bedtime(later)}>"Stay up until bar {later}"</button>
     } else if spare > 0 {
       earlier = plan.bedtime - spare
-      <button class="small" on.click={state.set_bedtime(earlier)}>
+      <button class="small" on.click={edits.set_bedtime(earlier)}>
         "Go to bed at bar {earlier}"
       </button>
     }

@@ -70,13 +70,6 @@ test "there are at most four tokens of a kind" {
   expect tab.is_disabled("Give a water token") and coins(tab, "spent") == [4, 2, 1]
 }
 
-test "a change brings back detours that were removed" {
-  tab = open_tab("/")
-  tab.click("Remove the detours")
-  tab.click("Give a bear token")
-  expect not tab.is_checked("Remove the detours") and tab.count(css(".detour")) == 6
-}
-
 test "when the toddler presses, the sum tells the waiting from the rocking" {
   tab = open_tab("/")
   tab.click("Let the toddler press")

@@ -1,14 +1,16 @@
 // Where the parent writes the lullaby.
 import icons { Icon }
 import widgets/menus
+import ./edits
 import ./findings { Findings }
 import ./harmony { harmonize }
+import ./history
 import ./player
 import ./replacing
 import ./roll { Roll }
+import ./saved
 import ./scrolling
 import ./songbook { Song }
-import ./state
 import ./trimming
 import ./tune { Meter, Tune, fewest_bars, most_bars }
 
@@ -19,7 +21,7 @@ pub view Editor(tune: Tune) {
       <History/>
       <ListenButton/>
       <SongMenu/>
-      <button on.click={state.change_tune(it => harmonize(edit it))}>
+      <button on.click={edits.change_tune(it => harmonize(edit it))}>
         <Icon name={icons.wand_sparkles}/>"Suggest chords"
       </button>
       <Shape tune={tune}/>
@@ -44,16 +46,16 @@ view History() {
     <button
       class="icon ghost"
       aria-label="Undo"
-      disabled={not state.history.can_undo()}
-      on.click={state.undo_edit()}
+      disabled={not history.can_undo}
+      on.click={edits.undo()}
     >
       <Icon name={icons.undo_2}/>
     </button>
     <button
       class="icon ghost"
       aria-label="Redo"
-      disabled={not state.history.can_redo()}
-      on.click={state.redo_edit()}
+      disabled={not history.can_redo}
+      on.click={edits.redo()}
     >
       <Icon name={icons.redo_2}/>
     </button>
@@ -82,7 +84,7 @@ view SongMenu() {
 }
 
 fn start_from(song: Song) {
-  replacing.offer(song.evening(state.evening.tokens), "Start from “{song.title}”?")
+  replacing.offer(song.evening(saved.evening.tokens), "Start from “{song.title}”?")
 }
 
 view Shape(tune: Tune) {
@@ -97,7 +99,7 @@ view Shape(tune: Tune) {
       class="icon ghost"
       aria-label="Remove the last bar"
       disabled={tune.bars.size == fewest_bars}
-      on.click={state.change_tune(it => it.remove_bar())}
+      on.click={edits.change_tune(it => it.remove_bar())}
     >
       <Icon name={icons.minus}/>
     </button>
@@ -116,8 +118,8 @@ view Shape(tune: Tune) {
 action add_bar() {
   restart if running
 
-  state.change_tune(it => it.add_bar())
+  edits.change_tune(it => it.add_bar())
   await next_draw()
-  tune = state.evening.tune
+  tune = saved.evening.tune
   scrolling.center("roll", "beat-{tune.last_index()}-{tune.meter.beats - 1}")
 }

@@ -4,11 +4,11 @@ import ./detours { Token }
 import ./leaving
 import ./music { Chord, Pitch }
 import ./night { Night }
+import ./saved
 import ./scene { Scene, scene_at }
 import ./score { Played, without_detours }
 import ./showing
 import ./speaker { Speaker }
-import ./state
 import ./toddler
 
 type Phase = awake | rehearsing(at: Int) | singing(at: Int) | interrupted(at: Int) | asleep
@@ -60,8 +60,8 @@ pub fn rehearse() {
 action perform(score: List<Played>, from: Int, is_rehearsal: Bool = false) {
   restart if running
 
-  beat_ms = state.evening.beat_ms()
-  bar_time = Duration.from_ms(beat_ms * state.evening.tune.meter.beats)
+  beat_ms = saved.evening.beat_ms()
+  bar_time = Duration.from_ms(beat_ms * saved.evening.tune.meter.beats)
   reach(from, is_rehearsal)
   @first_bar = from
   toddler.forget_refusal()
@@ -98,7 +98,7 @@ pub fn spend(token: Token) {
 // Has the speaker go on with this night after the bar `at`. Returns false if it's too late for
 // that.
 fn revise(night: Night, at: Int) -> Bool {
-  strikes = arrange(night.score[@first_bar..], state.evening.beat_ms())
+  strikes = arrange(night.score[@first_bar..], saved.evening.beat_ms())
   Speaker.revise(strikes, at + 1 - @first_bar) is :revised
 }
 
@@ -123,7 +123,7 @@ action try_out(strikes: List<Strike>) {
 
 // What's heard must never differ from what's shown.
 task stop_at_any_change {
-  restart on state.evening, showing.hides_detours, toddler.may_press
+  restart on saved.evening, showing.hides_detours, toddler.may_press
 
   stop()
 }

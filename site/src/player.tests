@@ -1,5 +1,7 @@
 import test_tabs { BrowserTab, css, open_tab, role, wait }
-import ./page_helpers { FakeSight, FakeSpeaker, alerts, bar_time, caption, hole, interrupt, lit_bars }
+import ./page_helpers {
+  FakeSight, FakeSpeaker, alerts, bar_time, caption, hole, interrupt, lit_bars,
+}
 import ./sight { Sight }
 
 with test_tabs, Speaker = FakeSpeaker {}, Sight = FakeSight {}

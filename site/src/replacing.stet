@@ -1,8 +1,9 @@
 // Asks the parent before a song or a link takes the place of their own lullaby.
 import widgets/dialog
+import ./edits
 import ./evening { Evening }
+import ./saved
 import ./songbook { loses_work }
-import ./state
 
 // A lullaby that waits while the parent is asked about it.
 data Offer { evening: Evening, question: Text }
@@ -11,15 +12,15 @@ var offered: Offer? = none
 
 // Undo doesn't outlast the tab, so it's not enough to keep the parent's work safe.
 pub fn offer(evening: Evening, question: Str) {
-  if loses_work(state.evening, evening) {
+  if loses_work(saved.evening, evening) {
     @offered = Offer { evening, question }
   } else {
-    state.open(evening)
+    edits.open(evening)
   }
 }
 
 fn accept() {
-  if @offered.take() is some(accepted) { state.open(accepted.evening) }
+  if @offered.take() is some(accepted) { edits.open(accepted.evening) }
 }
 
 fn decline() { @offered = none }

@@ -1,16 +1,17 @@
 // The melody, as the punched strip of a music box, with each bar's chord below it.
 import icons { Icon }
+import ./edits
 import ./endings { is_ending }
 import ./music { Bar, Chord, Pitch, everyday_chords }
 import ./player
+import ./saved
 import ./scrolling
-import ./state
 import ./tune { Tune }
 import ./typing { Spot, note_before, note_named, nudged }
 
 // Only the beat that has the cursor is a stop for the Tab key.
 var wanted_cursor = Spot { bar: 0, beat: 0 }
-live cursor = @wanted_cursor.moved(0, state.evening.tune)
+live cursor = @wanted_cursor.moved(0, saved.evening.tune)
 
 pub view Roll(tune: Tune) {
   task follow_the_rehearsal {
@@ -87,18 +88,18 @@ view ChordPicker(bar: Bar, index: Int, is_last: Bool) {
 }
 
 fn pick_chord(index: Int, chord: Chord) {
-  state.change_tune(it => it.set_chord(index, chord))
+  edits.change_tune(it => it.set_chord(index, chord))
   player.try_chord(chord)
 }
 
 fn write(spot: Spot, note: Pitch?) {
-  state.change_tune(it => it.set_note(spot.bar, spot.beat, note))
+  edits.change_tune(it => it.set_note(spot.bar, spot.beat, note))
   if note is some(pitch) { player.try_note(pitch) }
 }
 
 fn handle_key(event: KeyEvent, spot: Spot, note: Pitch?) {
   if event.ctrl or event.meta or event.alt { return }
-  near = note_before(state.evening.tune, spot)
+  near = note_before(saved.evening.tune, spot)
   match event.key {
     "ArrowLeft" => move(spot, -1)
     "ArrowRight" => move(spot, 1)
@@ -119,6 +120,6 @@ fn handle_key(event: KeyEvent, spot: Spot, note: Pitch?) {
 }
 
 fn move(from: Spot, steps: Int) {
-  to = from.moved(steps, state.evening.tune)
+  to = from.moved(steps, saved.evening.tune)
   Window.focus("beat-{to.bar}-{to.beat}")
 }

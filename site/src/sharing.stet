@@ -6,8 +6,8 @@ import widgets/toasts
 import ./arrangement { arrange }
 import ./evening { Evening }
 import ./replacing
+import ./saved
 import ./showing
-import ./state
 import ./synth
 import ./wav
 
@@ -33,7 +33,7 @@ pub view Sharing() {
 }
 
 fn copy_link() {
-  link = "{window.origin}{window.location.pathname}#{state.evening.code()}"
+  link = "{window.origin}{window.location.pathname}#{saved.evening.code()}"
   if await Clipboard.write(link) {
     toasts.show("Copied a link to this lullaby.", kind: :success)
   } else {
@@ -42,7 +42,7 @@ fn copy_link() {
 }
 
 fn download() {
-  strikes = arrange(showing.score, state.evening.beat_ms())
+  strikes = arrange(showing.score, saved.evening.beat_ms())
   samples = if showing.is_night { synth.render_streamed(strikes) } else { synth.render(strikes) }
   file = Uint8Array(wav.encode(samples, synth.sample_rate))
   Files.download(File([file], "lullaby.wav", type: "audio/wav"))

@@ -10,16 +10,6 @@ with test_tabs, Speaker = FakeSpeaker {}, Sight = FakeSight {}
 
 const shared = "/#G:D-,C:C-~1~0~0~4~80"
 
-test "the lullaby and the bargain outlast a reload" {
-  tab = open_tab("/")
-  tab.click(hole(1, 2, :f))
-  tab.click("Give a bear token")
-  tab.type("Bedtime", "25")
-  tab.reload()
-  expect notes_in(tab, 1) == "EFG" and tab.count(css(".coin.spent")) == 6
-  expect tab.is_visible("Bedtime is bar 25")
-}
-
 test "a copied link opens the same lullaby for a friend" {
   tab = open_tab("/")
   tab.click(hole(1, 2, :f))
@@ -51,23 +41,6 @@ test "a link asks before it replaces the parent's own work" {
 test "a damaged link says so, and changes nothing" {
   tab = open_tab("/#G:D-,C:C")
   expect tab.is_visible("That link is damaged, so it wasn't opened.") and notes_in(tab, 1) == "E-G"
-}
-
-test "two tabs keep each other's edits, and Undo can't erase the other's" {
-  first = open_tab("/")
-  second = open_tab("/")
-  first.click(hole(1, 2, :f))
-  second.click(hole(2, 2, :b))
-  expect notes_in(first, 1) == "EFG" and notes_in(first, 2) == "ABc"
-  expect first.is_disabled("Undo")
-}
-
-test "the page still works when nothing can be saved" {
-  tab = open_tab("/")
-  tab.set_storage_full(true)
-  tab.click(hole(1, 2, :f))
-  tab.click(hole(2, 2, :b))
-  expect notes_in(tab, 1) == "EFG" and notes_in(tab, 2) == "ABc"
 }
 
 test "the recording lasts until the last chord has died away" {

@@ -1,11 +1,11 @@
 // Which score is drawn and played. It's the plan's, the toddler's night or the tune alone.
+import ./saved
 import ./score { expand, without_detours }
-import ./state
 import ./toddler
 
 pub var hides_detours = false
 
-live expanded = toddler.night?.score else expand(state.plan)
+live expanded = toddler.night?.score else expand(saved.plan)
 
 pub live score = if @hides_detours { without_detours(@expanded) } else { @expanded }
 

@@ -3,7 +3,7 @@
 import ./detours { Token }
 import ./night { Night }
 import ./plan { Refusal }
-import ./state
+import ./saved
 
 // It's off unless "Let the toddler press" is on. A fresh night follows from the plan, so there's
 // nothing to keep until something has happened in it.
@@ -15,7 +15,7 @@ pub live may_press = @progress is not :off
 
 pub live night: Night? = match @progress {
   :off => none
-  :fresh => Night(state.plan)
+  :fresh => Night(saved.plan)
   :begun(begun, _) => begun
 }
 
@@ -31,7 +31,7 @@ pub fn start_afresh() {
 }
 
 task start_afresh_at_any_change {
-  restart on state.evening
+  restart on saved.evening
 
   start_afresh()
 }

@@ -1,6 +1,9 @@
 // The toddler's night on the page, by mouse and keys. Touches are in fingers.tests.
 import test_tabs { BrowserTab, css, open_tab, wait }
-import ./page_helpers { FakeSight, FakeSpeaker, alerts, bar_time, bars_in, caption, chords_in, hand, hole, interrupt, lit_bars, numbers_of, reckoning, text_of }
+import ./page_helpers {
+  FakeSight, FakeSpeaker, alerts, bar_time, bars_in, caption, chords_in, hand, hole, interrupt,
+  lit_bars, numbers_of, reckoning, text_of,
+}
 import ./sight { Sight }
 import ./speaker { Speaker }
 

@@ -1,10 +1,11 @@
 // The expanded lullaby, with the controls that play it.
 import icons { Icon }
 import ./diagram { Diagram }
+import ./edits
 import ./evening { fastest_tempo, slowest_tempo }
 import ./player
+import ./saved
 import ./showing
-import ./state
 import ./toddler
 import ./toddler_buttons { ToddlerButtons }
 import ./words
@@ -21,8 +22,8 @@ pub view Tonight() {
           min={slowest_tempo}
           max={fastest_tempo}
           step="4"
-          value={state.evening.tempo}
-          on.input={state.set_tempo(value)}
+          value={saved.evening.tempo}
+          on.input={edits.set_tempo(value)}
         />
       </label>
       <label>
@@ -69,7 +70,7 @@ view PlayButton() {
 
 view Caption() {
   bars = showing.score.size
-  seconds = bars * state.evening.tune.meter.beats * state.evening.beat_ms() / 1000
+  seconds = bars * saved.evening.tune.meter.beats * saved.evening.beat_ms() / 1000
 
   <p class="caption">
     if player.current_bar is some(at) {

@@ -1,6 +1,7 @@
 // Changes the beats in a bar, and asks the parent first if that would drop notes.
 import widgets/dialog
-import ./state
+import ./edits
+import ./saved
 import ./tune { Meter, Tune }
 
 // A change of beats that would drop some of this tune's notes, and waits for the parent's answer.
@@ -9,9 +10,9 @@ data Trim { tune: Tune, meter: Meter }
 var pending: Trim? = none
 
 pub fn choose_meter(meter: Meter) {
-  tune = state.latest_tune()
+  tune = saved.latest_tune()
   if tune.notes_dropped_by(meter) == 0 {
-    state.change_tune(it => it.set_meter(meter))
+    edits.change_tune(it => it.set_meter(meter))
   } else {
     @pending = Trim { tune, meter }
   }
@@ -19,14 +20,14 @@ pub fn choose_meter(meter: Meter) {
 
 fn accept() {
   trim = @pending.take() else return
-  if state.latest_tune() == trim.tune { state.change_tune(it => it.set_meter(trim.meter)) }
+  if saved.latest_tune() == trim.tune { edits.change_tune(it => it.set_meter(trim.meter)) }
 }
 
 fn decline() { @pending = none }
 
 // The question counted one tune's notes, so it can't stand for another's.
 task withdraw {
-  run while @pending is some(trim) and trim.tune != state.evening.tune
+  run while @pending is some(trim) and trim.tune != saved.evening.tune
 
   decline()
 }

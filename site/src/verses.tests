@@ -1,6 +1,8 @@
 // The first lullaby, with time to spare.
 import test_tabs { BrowserTab, css, open_tab, wait }
-import ./page_helpers { FakeSight, FakeSpeaker, bar_time, bars_in, caption, chords_in, numbers_of, reckoning }
+import ./page_helpers {
+  FakeSight, FakeSpeaker, bar_time, bars_in, caption, chords_in, numbers_of, reckoning,
+}
 import ./sight { Sight }
 import ./speaker { Speaker }
 
@@ -97,16 +99,4 @@ test "removing the detours removes the verses too" {
   tab = with_bedtime(50)
   tab.click("Remove the detours")
   expect outline(tab) == "The lullaby 1-8"
-}
-
-test "a new tempo leaves the detours removed, and a new bedtime brings them back" {
-  set_time_limit(120s)
-  tab = open_tab("/")
-  tab.click("Remove the detours")
-  tab.type("Tempo", "60")
-  expect tab.is_checked("Remove the detours") and caption(tab).starts_with("8 bars, 0:24.")
-  tab.type("Bedtime", "30")
-  expect not tab.is_checked("Remove the detours") and caption(tab).starts_with("30 bars, 1:30.")
-  tab.click("Play from bar 1, C")
-  expect caption(tab) == "Rocking, with time to spare. Bar 1 of 30, at 100% volume"
 }

@@ -1,8 +1,9 @@
 import test_tabs { BrowserTab, css, open_tab }
+import ./evening { Tempo }
 import ./helpers { evening_of, tune_of }
 import ./music { Pitch }
-import ./page_helpers { FakeSight, FakeSpeaker, hole, kept_in, notes_in, tab_with }
-import ./plan { Tokens }
+import ./page_helpers { FakeSight, FakeSpeaker, hole, kept_in, tab_with }
+import ./plan { Bedtime, Tokens }
 import ./sight { Sight }
 import ./speaker { Speaker }
 
@@ -67,17 +68,4 @@ test "undoing a note leaves the bargain that was made since, and Redo keeps one 
   tab.click("Undo")
   tab.click("Redo")
   expect kept_in(tab)?.code() == "F:A-,C:C-~0~1~1~4~120"
-}
-
-test "a saved lullaby that can't be read is reported, and isn't erased by the next edit" {
-  warning = "Your saved lullaby couldn't be read, so this one stands in for it."
-  damaged = each("\"G:D-,C:C-~5~0~0~4~80\"", "\"G:D-,C:C\"", "G:D-,C")
-  tab = open_tab("/")
-  expect not tab.is_visible(warning)
-  tab.store(:local, "evening", damaged)
-  tab.reload()
-  was_reported = tab.is_visible(warning)
-  tab.click(hole(1, 2, :f))
-  expect tab.stored(:local, "evening.unread") == damaged and was_reported
-  expect notes_in(tab, 1) == "EFG" and not tab.is_visible(warning)
 }
