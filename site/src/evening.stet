@@ -28,6 +28,8 @@ pub fn Evening.beat_ms(self) -> Int {
   (if @tune.meter == :six { 30_000 } else { 60_000 }) / @tempo
 }
 
+pub fn Evening.bar_ms(self) -> Int { @beat_ms() * @tune.meter.beats }
+
 // The evening as one word, for the browser's storage and for a link.
 pub fn Evening.code(self) -> Text {
   Tokens { water, story, bear } = @tokens

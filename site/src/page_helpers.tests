@@ -1,6 +1,7 @@
 // The page's fakes, and the ways in which tests use it and read it back. Bars count from 1 here.
 import test_tabs { BrowserTab, css, open_tab, wait }
 import ./arrangement { Strike }
+import ./delivery { Delivery }
 import ./evening { Evening }
 import ./music { Pitch }
 import ./sight { Sight }
@@ -19,7 +20,7 @@ pub const lit_bar = ".bar[aria-current]"
 pub shared data FakeSpeaker { is_paused: Bool = false }
 
 pub FakeSpeaker is Speaker {
-  fn play(edit self, _strikes: [Strike], _bar_ms: Int?) -> Speaker.play {
+  fn play(edit self, _strikes: [Strike], _delivery: Delivery) -> Speaker.play {
     @is_paused = false
     :playing
   }

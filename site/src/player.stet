@@ -1,5 +1,6 @@
 // Plays the score, and keeps track of the bar that's being heard.
 import ./arrangement { Strike, arrange, chime, strum }
+import ./delivery { Delivery }
 import ./detours { Token }
 import ./leaving
 import ./music { Chord, Pitch }
@@ -44,7 +45,7 @@ pub live scene = match @current_bar {
   none => Scene {}
 }
 
-pub fn play(from: Int) { perform(showing.score, from) }
+pub fn play(from: Int) { perform(showing.score, from, showing.delivery) }
 
 // Hearing the tune without its detours doesn't cost the toddler's night, which can be brought back.
 pub fn play_afresh() {
@@ -54,20 +55,19 @@ pub fn play_afresh() {
 
 // Plays just the tune that the parent is writing.
 pub fn rehearse() {
-  perform(without_detours(showing.score), 0, is_rehearsal: true)
+  perform(without_detours(showing.score), 0, :whole, is_rehearsal: true)
 }
 
-action perform(score: List<Played>, from: Int, is_rehearsal: Bool = false) {
+action perform(score: List<Played>, from: Int, delivery: Delivery, is_rehearsal: Bool = false) {
   restart if running
 
   beat_ms = saved.evening.beat_ms()
-  bar_time = Duration.from_ms(beat_ms * saved.evening.tune.meter.beats)
+  bar_time = Duration.from_ms(saved.evening.bar_ms())
   reach(from, is_rehearsal)
   @first_bar = from
   toddler.forget_refusal()
   @may_be_sounding = true
-  bar_ms = if showing.is_night and not is_rehearsal { some(bar_time.ms()) } else { none }
-  @is_silent = await Speaker.play(arrange(score[from..], beat_ms), bar_ms) is not :playing
+  @is_silent = await Speaker.play(arrange(score[from..], beat_ms), delivery) is not :playing
   @follows_sound = not @is_silent
 
   // Each wait is measured from the start, so that late timers don't add up.
@@ -118,7 +118,7 @@ action try_out(strikes: List<Strike>) {
   restart if running
 
   stop()
-  _ = await Speaker.play(strikes, none)
+  _ = await Speaker.play(strikes, :whole)
 }
 
 // What's heard must never differ from what's shown.

@@ -43,7 +43,7 @@ fn copy_link() {
 
 fn download() {
   strikes = arrange(showing.score, saved.evening.beat_ms())
-  samples = if showing.is_night { synth.render_streamed(strikes) } else { synth.render(strikes) }
+  samples = showing.delivery.samples(strikes)
   file = Uint8Array(wav.encode(samples, synth.sample_rate))
   Files.download(File([file], "lullaby.wav", type: "audio/wav"))
 }

@@ -1,4 +1,5 @@
 // Which score is drawn and played. It's the plan's, the toddler's night or the tune alone.
+import ./delivery { Delivery }
 import ./saved
 import ./score { expand, without_detours }
 import ./toddler
@@ -11,6 +12,8 @@ pub live score = if @hides_detours { without_detours(@expanded) } else { @expand
 
 // Whether the score is one that the toddler's presses can change.
 pub live is_night = toddler.may_press and not @hides_detours
+
+pub live delivery: Delivery = if @is_night { :bar_by_bar(saved.evening.bar_ms()) } else { :whole }
 
 // A refusal tells of the night, so it goes when that's put out of sight.
 pub fn hide_detours(is_hidden: Bool) {

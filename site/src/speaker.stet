@@ -2,13 +2,14 @@
 import browser
 import ./arrangement { Strike }
 import ./bar_queue
+import ./delivery { Delivery }
 import ./leaving
 import ./synth { sample_rate }
 
 pub port Speaker {
   // Replaces whatever is sounding, and returns as the notes begin. They can be revised only if
-  // the length of their bars is given.
-  play(strikes: [Strike], bar_ms: Int?) within 10s -> playing | unavailable
+  // they're delivered bar by bar.
+  play(strikes: [Strike], delivery: Delivery) within 10s -> playing | unavailable
 
   // Goes on with these notes in place of the latest, from the start of one of their bars. The two
   // have to be the same until then.
@@ -20,11 +21,15 @@ pub port Speaker {
   wait_for_interruption() within forever -> interrupted
 }
 
+data Sound { source: Source, volume: GainNode }
+
+type Source = buffer(AudioBufferSourceNode) | bar_queue
+
 // A browser allows sound only after a click or a key press, so this is made for the first note.
 var context: AudioContext? = none
 
-// The source is none if the sound comes from bar_queue.
-var sounding: (AudioBufferSourceNode?, GainNode)? = none
+// The latest sound, until it's faded out.
+var sounding: Sound? = none
 
 // Every sound reaches the loudspeaker through this, even one that's fading out. An interruption
 // unplugs it, and the next sound gets a new one.
@@ -33,9 +38,9 @@ var outlet: GainNode? = none
 pub data BrowserSpeaker {}
 
 pub BrowserSpeaker is Speaker {
-  fn play(self, strikes: [Strike], bar_ms: Int?) -> Speaker.play {
+  fn play(self, strikes: [Strike], delivery: Delivery) -> Speaker.play {
     audio = audio_context() else return :unavailable
-    if bar_ms is not none {
+    if delivery is :bar_by_bar(_) {
       // From now on, a revision is meant for these notes and not for those that are sounding.
       fade_out()
       bar_queue.prepare(strikes)
@@ -46,9 +51,9 @@ pub BrowserSpeaker is Speaker {
     // Notes that were started now would be heard whenever the device chose to resume.
     if audio.state != :running { return :unavailable }
     fade_out()
-    match bar_ms {
-      some(length) => await start_in_bars(audio, length)
-      none => start(audio, synth.render(strikes))
+    match delivery {
+      :whole => start_whole(audio, delivery.samples(strikes))
+      :bar_by_bar(bar_ms) => await start_in_bars(audio, bar_ms)
     }
 
     :playing
@@ -99,7 +104,7 @@ fn audio_context() -> AudioContext? {
   @context
 }
 
-fn start(audio: AudioContext, samples: [F32]) {
+fn start_whole(audio: AudioContext, samples: [F32]) {
   buffer = audio.create_buffer(1, samples.size, sample_rate)
   buffer.copy_to_channel(samples, 0)
   source = AudioBufferSourceNode(audio, buffer: buffer)
@@ -107,14 +112,14 @@ fn start(audio: AudioContext, samples: [F32]) {
   source.connect(volume)
   volume.connect(outlet_of(audio))
   source.start()
-  @sounding = (some(source), volume)
+  @sounding = Sound { source: :buffer(source), volume }
 }
 
 fn start_in_bars(audio: AudioContext, bar_ms: Int) {
   volume = GainNode(audio)
   volume.connect(outlet_of(audio))
   bar_queue.begin(audio, volume, bar_ms)
-  @sounding = (none, volume)
+  @sounding = Sound { source: :bar_queue, volume }
   await sleep(bar_queue.notice)
 }
 
@@ -129,10 +134,10 @@ fn outlet_of(audio: AudioContext) -> GainNode {
 // Stopping dead would click.
 fn fade_out() {
   now = (@context else return).current_time
-  (source, volume) = @sounding.take() else return
-  volume.gain.set_target_at_time(0.0, now, 0.04)
-  match source {
-    some(whole) => whole.stop(now + 0.3)
-    none => bar_queue.end(now + 0.3)
+  sound = @sounding.take() else return
+  sound.volume.gain.set_target_at_time(0.0, now, 0.04)
+  match sound.source {
+    :buffer(whole) => whole.stop(now + 0.3)
+    :bar_queue => bar_queue.end(now + 0.3)
   }
 }

@@ -323,3 +323,14 @@ test "a press is handed back if no chord fits, or if every way is used" {
   tab.click("Story")
   expect handed_back(tab) == "Handed back: every way is used" and hand(tab) == [1, 1, 0]
 }
+
+test "only the night is made bar by bar" {
+  set_time_limit(120s)
+  tab = handed_over()
+  for label in ["Play", "Listen", "Remove the detours", "Play", "Let the toddler press", "Play"] {
+    tab.click(label)
+  }
+
+  expect Speaker.play.calls.map(it => it.args.delivery)
+    == [:bar_by_bar(bar_time.ms()), :whole, :whole, :whole]
+}

@@ -70,7 +70,7 @@ view PlayButton() {
 
 view Caption() {
   bars = showing.score.size
-  seconds = bars * saved.evening.tune.meter.beats * saved.evening.beat_ms() / 1000
+  seconds = bars * saved.evening.bar_ms() / 1000
 
   <p class="caption">
     if player.current_bar is some(at) {
