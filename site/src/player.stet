@@ -12,40 +12,52 @@ import ./showing
 import ./speaker { Speaker }
 import ./toddler
 
-type Phase = awake | rehearsing(at: Int) | singing(at: Int) | interrupted(at: Int) | asleep
+// The lullaby is the diagram's score. A rehearsal is Listen, which plays the editor's tune alone.
+type Piece = lullaby | rehearsal
 
-var phase = Phase.awake
+// It began with the bar `first`, and has reached the bar `at`. It has no sound until the speaker
+// has started, or at all if the browser refuses. One that takes over from another has that one's
+// sound meanwhile.
+data Playing { piece: Piece, first: Int, at: Int, has_sound: Bool }
 
-// The last notes ring on after the last bar, so this stays true until they're hushed.
-var may_be_sounding = false
+// Once a piece has finished, its last notes ring on. An interrupted lullaby is as silent as one
+// that was stopped, but its bar is named.
+type Phase = stopped | playing(Playing) | finished(Piece) | interrupted(at: Int)
 
-// This is true if the browser wouldn't make a sound. The lullaby then goes by in silence.
-pub var is_silent = false
+var phase = Phase.stopped
 
-// This is true while the bars go by with a sound that has begun.
-var follows_sound = false
+// Whether the browser refused the last piece that it answered for. That's news of the browser and
+// not of what's sounding, so it outlasts every phase.
+pub var was_refused_sound = false
 
-// The bar that the latest playing began with.
-var first_bar = 0
+live playing: Playing? = if @phase is :playing(now) { now } else { none }
+
+live has_sound = @playing?.has_sound else false
 
 // The score may get shorter a moment before the playing stops.
-pub live current_bar = if @phase is :singing(at) and at < showing.score.size {
-  some(at)
+pub live current_bar: Int? = if bar_of(:lullaby) is some(at) and at < showing.score.size {
+  at
 } else {
   none
 }
 
-pub live rehearsed_bar = if @phase is :rehearsing(at) { some(at) } else { none }
+live is_night_playing = showing.is_night and @current_bar is not none
+
+pub live rehearsed_bar = bar_of(:rehearsal)
 
 pub live interrupted_bar = if @phase is :interrupted(at) { some(at) } else { none }
 
 pub live scene = match @current_bar {
   some(at) => scene_at(showing.score, at)
-  none if @phase == :asleep => scene_at(showing.score, showing.score.size - 1)
+  none if @phase == :finished(:lullaby) => scene_at(showing.score, showing.score.size - 1)
   none => Scene {}
 }
 
-pub fn play(from: Int) { perform(showing.score, from, showing.delivery) }
+fn bar_of(piece: Piece) -> Int? {
+  if @playing?.piece == piece { @playing?.at } else { none }
+}
+
+pub fn play(from: Int) { perform(:lullaby, showing.score, from, showing.delivery) }
 
 // Hearing the tune without its detours doesn't cost the toddler's night, which can be brought back.
 pub fn play_afresh() {
@@ -53,67 +65,60 @@ pub fn play_afresh() {
   play(0)
 }
 
-// Plays just the tune that the parent is writing.
 pub fn rehearse() {
-  perform(without_detours(showing.score), 0, :whole, is_rehearsal: true)
+  perform(:rehearsal, without_detours(showing.score), 0, :whole)
 }
 
-action perform(score: List<Played>, from: Int, delivery: Delivery, is_rehearsal: Bool = false) {
+action perform(piece: Piece, score: List<Played>, first: Int, delivery: Delivery) {
   restart if running
 
-  beat_ms = saved.evening.beat_ms()
   bar_time = Duration.from_ms(saved.evening.bar_ms())
-  reach(from, is_rehearsal)
-  @first_bar = from
   toddler.forget_refusal()
-  @may_be_sounding = true
-  @is_silent = await Speaker.play(arrange(score[from..], beat_ms), delivery) is not :playing
-  @follows_sound = not @is_silent
+  reach(Playing { piece, first, at: first, has_sound: @has_sound })
+  strikes = arrange(score[first..], saved.evening.beat_ms())
+  has_begun = await Speaker.play(strikes, delivery) is :playing
+  @was_refused_sound = not has_begun
 
   // Each wait is measured from the start, so that late timers don't add up.
   start = Clock.monotonic()
-  for at in from..score.size {
-    reach(at, is_rehearsal)
-    await sleep(bar_time * (at - from + 1) - (Clock.monotonic() - start))
+  for at in first..score.size {
+    reach(Playing { piece, first, at, has_sound: has_begun })
+    await sleep(bar_time * (at - first + 1) - (Clock.monotonic() - start))
   }
 
-  @follows_sound = false
-  @phase = if is_rehearsal { :awake } else { :asleep }
+  @phase = :finished(piece)
 }
 
-fn reach(at: Int, is_rehearsal: Bool) {
-  @phase = if is_rehearsal { :rehearsing(at) } else { :singing(at) }
-  if showing.is_night and not is_rehearsal { toddler.reach(at) }
+fn reach(now: Playing) {
+  @phase = :playing(now)
+  if @is_night_playing { toddler.reach(now.at) }
 }
 
-pub fn can_spend(token: Token) -> Bool {
-  showing.is_night and @current_bar is not none and toddler.in_hand(token) > 0
-}
+pub fn can_spend(token: Token) -> Bool { @is_night_playing and toddler.in_hand(token) > 0 }
 
 pub fn spend(token: Token) {
-  if not can_spend(token) { return }
-  toddler.press(token, @current_bar else return, (night, at) => revise(night, at))
+  if can_spend(token) and @playing is some(now) {
+    toddler.press(token, now.at, (night, at) => revise(night, now.first, at))
+  }
 }
 
-// Has the speaker go on with this night after the bar `at`. Returns false if it's too late for
-// that.
-fn revise(night: Night, at: Int) -> Bool {
-  strikes = arrange(night.score[@first_bar..], saved.evening.beat_ms())
-  Speaker.revise(strikes, at + 1 - @first_bar) is :revised
+// Has the speaker go on with this night after the bar `at`. Returns false if it's too late.
+fn revise(night: Night, first: Int, at: Int) -> Bool {
+  strikes = arrange(night.score[first..], saved.evening.beat_ms())
+  Speaker.revise(strikes, at + 1 - first) is :revised
 }
 
 pub fn stop() {
-  if @may_be_sounding { Speaker.hush() }
-  @may_be_sounding = false
-  @follows_sound = false
+  if @phase is :playing(_) | :finished(_) { Speaker.hush() }
   perform.stop()
-  @phase = :awake
+  @phase = :stopped
 }
 
 pub fn try_note(pitch: Pitch) { try_out([chime(pitch, 0, 0.8)]) }
 
 pub fn try_chord(chord: Chord) { try_out(strum(chord, 1200)) }
 
+// This sounds while the phase is :stopped, so the edit that brought it about doesn't hush it.
 action try_out(strikes: List<Strike>) {
   restart if running
 
@@ -129,7 +134,7 @@ task stop_at_any_change {
 }
 
 task stop_when_interrupted {
-  run while @follows_sound
+  run while @has_sound
 
   _ = await Speaker.wait_for_interruption()
   break_off()
@@ -137,16 +142,15 @@ task stop_when_interrupted {
 
 task stop_when_left { leaving.on_leave(() => leave()) }
 
-// The speaker cuts off whatever is sounding by itself. A sound that has yet to begin has to be
-// stopped here, or it would do so on the page's return.
+// A sound that has yet to begin is stopped too, or it would begin on the page's return.
 fn leave() {
-  @may_be_sounding = false
+  speaker.unplug()
   try_out.stop()
-  if perform.running { break_off() }
+  if @playing is not none { break_off() }
 }
 
+// The speaker has been unplugged, so there's nothing to hush.
 fn break_off() {
-  reached = @current_bar
-  stop()
-  if reached is some(at) { @phase = :interrupted(at) }
+  perform.stop()
+  @phase = if @current_bar is some(at) { :interrupted(at) } else { :stopped }
 }

@@ -3,7 +3,6 @@ import browser
 import ./arrangement { Strike }
 import ./bar_queue
 import ./delivery { Delivery }
-import ./leaving
 import ./synth { sample_rate }
 
 pub port Speaker {
@@ -14,6 +13,8 @@ pub port Speaker {
   // Goes on with these notes in place of the latest, from the start of one of their bars. The two
   // have to be the same until then.
   revise(strikes: [Strike], from_bar: Int) -> revised | too_late
+
+  // Fades out whatever is sounding.
   hush()
 
   // Returns once the device has paused the latest notes, as a phone may for a call. All that was
@@ -88,10 +89,9 @@ task unplug_when_paused {
   @context = none
 }
 
-task unplug_when_left { leaving.on_leave(() => unplug()) }
-
-// A fade isn't enough, since it's paused too, and would be heard when the device resumed.
-fn unplug() {
+// Ends every sound for good. A fade isn't enough, since it's paused too, and would be heard when the
+// device resumed. This isn't in the port, since a page that's being left can't reach a test's fake.
+pub fn unplug() {
   fade_out()
   if @outlet.take() is some(outlet) { outlet.disconnect() }
 }

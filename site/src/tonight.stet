@@ -46,7 +46,7 @@ pub view Tonight() {
       </label>
     </div>
     if toddler.may_press { <ToddlerButtons/> }
-    if player.is_silent {
+    if player.was_refused_sound {
       <p class="alert warning" role="alert">
         "This browser wouldn't make a sound, so you can only watch."
       </p>
