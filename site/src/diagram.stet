@@ -1,8 +1,8 @@
-// Draws the score as boxes within boxes. A detour sits inside the lullaby, and one that stalls
-// another detour sits inside that.
+// Draws the score as boxes within boxes, as nesting.stet has arranged them.
 import icons { Icon }
 import widgets/list_keys
 import ./music { Bar, Pitch }
+import ./nesting { Item, Kind, Section, nest }
 import ./score { Played }
 import ./scrolling
 import ./sight { Sight }
@@ -11,6 +11,8 @@ import ./words
 
 // `current` is the bar that's being heard, and `on.pick` is told of one that's pressed.
 pub view Diagram(score: [Played], current: Int?, on.pick: Int) {
+  live sections = nest(score)
+
   // A bar that has just been pressed stays under the finger, until the music goes on to the next.
   var pressed: Int? = none
 
@@ -47,7 +49,16 @@ pub view Diagram(score: [Played], current: Int?, on.pick: Int) {
   }
 
   <div class="frame">
-    <Boxes score={score} current={current} on.pick={pick(value)}/>
+    // The diagram slides to follow the music, and steady.stet stops that at a press.
+    <div class="diagram" id="diagram" data-steady="frame">
+      for section in @sections key section.kind {
+        <SectionBox section={section}>
+          view card(at) {
+            <BarCard score={score} at={at} current={current} on.pick={pick(value)}/>
+          }
+        </SectionBox>
+      }
+    </div>
     if not sight.shows_last_bar {
       <button class="plain to-bedtime" on.click={show_bedtime()}>
         "Bedtime: bar {score.size}"<Icon name={icons.chevron_right}/>
@@ -56,118 +67,57 @@ pub view Diagram(score: [Played], current: Int?, on.pick: Int) {
   </div>
 }
 
-view Boxes(score: [Played], current: Int?, on.pick: Int) {
-  rocking = score.count(it => it.part == :rocking)
-  spare = score.count(it => it.is_spare())
-
-  // The diagram slides to follow the music, and steady.stet stops that at a press.
-  <div class="diagram" id="diagram" data-steady="frame">
-    if rocking > 0 {
-      <div class="box rocking" role="group" aria-label="Rocking" style.flex-grow={rocking}>
-        <span class="title"><Icon name={icons.rocking_chair}/><b>"Rocking"</b></span>
-        for at in 0..rocking {
-          <BarCard score={score} at={at} current={current} on.pick={on.pick(value)}/>
-        }
-      </div>
-    }
-    for at in rocking..spare {
-      if score[at].part is :verse(_, 0) {
-        <VerseBox score={score} start={at} current={current} on.pick={on.pick(value)}/>
-      }
-    }
-    <div
-      class="box lullaby"
-      role="group"
-      aria-label="The lullaby"
-      style.flex-grow={score.size - spare}
-    >
-      <span class="title"><Icon name={icons.music}/><b>"The lullaby"</b></span>
-      if score.size - spare > 6 {
-        <span class="title bedtime"><b>"Last chord"</b><Icon name={icons.moon}/></span>
-      }
-      for at in spare..score.size {
-        if score[at].part is :lullaby(_) {
-          <BarCard score={score} at={at} current={current} on.pick={on.pick(value)}/>
-        } else if score[at - 1].part is :lullaby(_) {
-          <NextDetour score={score} from={at} current={current} on.pick={on.pick(value)}/>
-          <WaitingBox
-            score={score}
-            start={end_of_detours(score, at)}
-            current={current}
-            on.pick={on.pick(value)}
-          />
-        }
-      }
-    </div>
-  </div>
-}
-
-// The verse that begins at `start`.
-view VerseBox(score: [Played], start: Int, current: Int?, on.pick: Int) {
-  :verse(number, _) = score[start].part else return
-  bars = score.count(it => it.part is :verse(other, _) and other == number)
-  name = words.name_of_verse(number)
-
-  <div class="box verse" role="group" aria-label={name} style.flex-grow={bars}>
-    <span class="title"><Icon name={icons.repeat}/><b>{name}</b></span>
-    for at in start..start + bars {
-      <BarCard score={score} at={at} current={current} on.pick={on.pick(value)}/>
-    }
-  </div>
-}
-
-// Where the last detour ends, of those from this bar until the lullaby goes on. If there are none,
-// it's this bar.
-fn end_of_detours(score: [Played], from: Int) -> Int {
-  stalling = score[from..].find_where(it => it.part is :lullaby(_)) else 0
-  from + (score[from..from + stalling].find_last_where(it => not it.is_waiting()) else -1) + 1
-}
-
-// The next detour before the lullaby goes on, if there is one, with any waiting that comes first.
-view NextDetour(score: [Played], from: Int, current: Int?, on.pick: Int) {
-  waiting = score[from..end_of_detours(score, from)].find_where(it => it.opens_detour()) else return
-
-  <WaitingBox score={score} start={from} current={current} on.pick={on.pick(value)}/>
-  <DetourBox score={score} start={from + waiting} current={current} on.pick={on.pick(value)}/>
-}
-
-// The detour that opens at `start`, with those that stall it.
-view DetourBox(score: [Played], start: Int, current: Int?, on.pick: Int) {
-  :detour(detour, _) = score[start].part else return
-  end = start + detour.length()
-  bars_inside = end_of_detours(score, start) - start
-  name = words.name_of(detour.token())
-
+// `card` draws one of the score's bars.
+view SectionBox(section: Section, card: view(Int)) {
   <div
-    class="box detour token-{detour.token().name}"
+    class="box {classes_of(section.kind)}"
     role="group"
-    aria-label={name}
-    style.flex-grow={bars_inside}
+    aria-label={words.name_of_box(section.kind)}
+    style.flex-grow={section.size()}
   >
-    <span class="title">
-      <TokenIcon token={detour.token()}/>
-      <b>{name}</b>
-      if bars_inside > 3 { <span>{words.effect_of(detour.token())}</span> }
-    </span>
-    for at in start..end {
-      <BarCard score={score} at={at} current={current} on.pick={on.pick(value)}/>
+    <Titles kind={section.kind} bars={section.size()}/>
+    for item in section.items key key_of(item) {
+      match item {
+        :bar(at) => card(at)
+        :box(inner) => <SectionBox section={inner} card={card}/>
+      }
     }
-    <NextDetour score={score} from={end} current={current} on.pick={on.pick(value)}/>
   </div>
 }
 
-// The bars that wait from `start` on, if any do.
-view WaitingBox(score: [Played], start: Int, current: Int?, on.pick: Int) {
-  bars = score[start..].find_where(it => not it.is_waiting()) else 0
+// An item is known by a bar that it keeps through a press, which uses up the start of the waiting.
+fn key_of(item: Item) -> Int {
+  match item {
+    :bar(at) => at
+    :box(section) => if section.kind == :waiting { section.end - 1 } else { section.start }
+  }
+}
 
-  if bars == 0 { return }
+table classes_of(kind: Kind) -> Literal {
+  :rocking        => "rocking"
+  :verse(_)       => "verse"
+  :lullaby        => "lullaby"
+  :detour(:water) => "detour token-water"
+  :detour(:story) => "detour token-story"
+  :detour(:bear)  => "detour token-bear"
+  :waiting        => "waiting"
+}
 
-  <div class="box waiting" role="group" aria-label="Waiting" style.flex-grow={bars}>
-    <span class="title"><Icon name={icons.hourglass}/><b>"Waiting"</b></span>
-    for at in start..start + bars {
-      <BarCard score={score} at={at} current={current} on.pick={on.pick(value)}/>
+view Titles(kind: Kind, bars: Int) {
+  <span class="title">
+    match kind {
+      :rocking => <Icon name={icons.rocking_chair}/>
+      :verse(_) => <Icon name={icons.repeat}/>
+      :lullaby => <Icon name={icons.music}/>
+      :detour(token) => <TokenIcon token={token}/>
+      :waiting => <Icon name={icons.hourglass}/>
     }
-  </div>
+    <b>{words.name_of_box(kind)}</b>
+    if kind is :detour(token) and bars > 3 { <span>{words.effect_of(token)}</span> }
+  </span>
+  if kind == :lullaby and bars > 6 {
+    <span class="title bedtime"><b>"Last chord"</b><Icon name={icons.moon}/></span>
+  }
 }
 
 view BarCard(score: [Played], at: Int, current: Int?, on.pick: Int) {

@@ -1,5 +1,6 @@
 // What the page calls things.
 import ./detours { Token, Way }
+import ./nesting { Kind }
 import ./plan { Refusal }
 import ./score { Played }
 
@@ -9,7 +10,15 @@ pub table name_of(token: Token) -> Str {
   :bear  => "Bear"
 }
 
-pub fn name_of_verse(number: Int) -> Text { "Verse {number}" }
+pub fn name_of_box(kind: Kind) -> Text {
+  match kind {
+    :rocking => "Rocking"
+    :verse(number) => "Verse {number}"
+    :lullaby => "The lullaby"
+    :detour(token) => name_of(token)
+    :waiting => "Waiting"
+  }
+}
 
 pub table effect_of(token: Token) -> Str {
   :water => "a surprise chord"
@@ -34,7 +43,7 @@ pub table reason_for(refusal: Refusal) -> Str {
 pub fn describe(played: Played, is_last: Bool) -> Text {
   match played.part {
     :rocking => "Rocking, with time to spare"
-    :verse(number, _) => name_of_verse(number)
+    :verse(number, _) => name_of_box(:verse(number))
     :waiting(_) => "Waiting"
     :lullaby(_) if is_last => "The home chord, at last"
     :lullaby(_) => "The lullaby, as it was written"
