@@ -1,12 +1,10 @@
 #!/usr/bin/env node
 // Presses the place where "Add a bar" is, until the tune is as long as it can be, and once more.
 import assert from "node:assert/strict"
-import { checkAll, firstLullaby, labeled, openScreen } from "./support/screen.mjs"
+import { checkAll } from "./support/cases.mjs"
+import { firstLullaby, labeled, withScreen } from "./support/screen.mjs"
 
-const page = await openScreen()
-const { pressRepeatedly, run, scrollTo, startAfresh } = page
-
-async function addsBars(width, top) {
+async function addsBars({ pressRepeatedly, run, scrollTo, startAfresh }, width, top) {
   await startAfresh(width)
   await scrollTo(top)
   const withBars = added => `${firstLullaby}${",C:---".repeat(Math.min(added, 24))}~2~2~1~22~100`
@@ -20,7 +18,7 @@ async function addsBars(width, top) {
   assert.ok(hidden < 1, "the strip didn't slide to the new bar")
 }
 
-await checkAll(page, {
-  "on a phone": () => addsBars(390, 800),
-  "with the page not scrolled": () => addsBars(1280, 0),
-})
+await withScreen(page => checkAll({
+  "on a phone": () => addsBars(page, 390, 800),
+  "with the page not scrolled": () => addsBars(page, 1280, 0),
+}))

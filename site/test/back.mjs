@@ -3,18 +3,10 @@
 // browser of its own, so that they can be away at the same time.
 import assert from "node:assert/strict"
 import { setTimeout as sleep } from "node:timers/promises"
-import { atRest, holds, interruptedAt, openRecordedPage, rate } from "./support/recording.mjs"
-
-const samplesInBar = 1.8 * rate
-
-async function withPage(steps) {
-  const page = await openRecordedPage("/")
-  try {
-    await steps(page)
-  } finally {
-    await page.close()
-  }
-}
+import { checkAll } from "./support/cases.mjs"
+import {
+  atRest, holds, interruptedAt, rate, samplesInBar, withRecordedPage,
+} from "./support/recording.mjs"
 
 async function leaveInBar3(page, seconds) {
   await page.reach(3)
@@ -27,7 +19,7 @@ async function expectStopped(page, shown) {
   await page.expectShown(shown)
 }
 
-const lullaby = seconds => withPage(async page => {
+const lullaby = seconds => withRecordedPage("/", async page => {
   await page.press("Play")
   await leaveInBar3(page, seconds)
   await expectStopped(page, interruptedAt(3))
@@ -45,33 +37,27 @@ const lullaby = seconds => withPage(async page => {
   assert.ok(holds(heard.slice(-samplesInBar - 2 * rate), bar6), "bar 7 wasn't lit as bar 6 ended")
 })
 
-const listen = () => withPage(async page => {
+const listen = () => withRecordedPage("/", async page => {
   await page.pressAndHear("Listen")
   await page.leaveFor(11_000)
   await expectStopped(page, atRest)
 })
 
-const night = () => withPage(async page => {
+const night = () => withRecordedPage("/", async page => {
   await page.turn("Let the toddler press")
   await page.press("Play")
   await page.press("Bear")
   await leaveInBar3(page, 45)
   await expectStopped(page, interruptedAt(3))
-  const texts = selector =>
-    page.run(`[...document.querySelectorAll("${selector}")].map(it => it.ariaLabel ?? it.textContent)`)
-  assert.deepEqual(await texts(".token-bear > .bar > small"), ["4", "5", "6", "7"])
-  assert.deepEqual(await texts(".token-bear > .bar > b"), ["F", "F", "G7", "G7"])
-  assert.deepEqual(await texts(".hand"), ["2 in hand", "2 in hand", "0 in hand"])
-  assert.deepEqual(await texts(".refused"), [])
+  assert.deepEqual(await page.barsIn(".token-bear"), [4, 5, 6, 7])
+  assert.deepEqual(await page.texts(".token-bear > .bar > b"), ["F", "F", "G7", "G7"])
+  assert.deepEqual(await page.texts(".hand"), ["2 in hand", "2 in hand", "0 in hand"])
+  assert.deepEqual(await page.texts(".refused"), [])
 })
 
-const failures = []
-const noting = name => error => failures.push(`${name}: ${error.message}`)
-
-await Promise.all([
-  lullaby(45).catch(noting("45 seconds away")),
-  night().catch(noting("a night, 45 seconds away")),
-  lullaby(11).catch(noting("11 seconds away")),
-  listen().catch(noting("Listen")),
-])
-assert.ok(failures.length == 0, `${failures.length} cases failed\n${failures.join("\n")}`)
+await checkAll({
+  "45 seconds away": () => lullaby(45),
+  "a night, 45 seconds away": night,
+  "11 seconds away": () => lullaby(11),
+  "Listen": listen,
+}, { atOnce: true })

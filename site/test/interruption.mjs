@@ -1,14 +1,12 @@
 #!/usr/bin/env node
 // Pauses the first lullaby's audio in Chromium, as a phone may for a call, and then goes on with it.
 import assert from "node:assert/strict"
-import { atRest, holds, interruptedAt, openRecordedPage, rate } from "./support/recording.mjs"
+import {
+  atRest, holds, interruptedAt, rate, samplesInBar, withRecordedPage,
+} from "./support/recording.mjs"
 
-const samplesInBar = 1.8 * rate
-
-const page = await openRecordedPage("/")
-const { download, expectShown, listen, now, pressAndHear, reach, resumesInSilence, shown } = page
-
-try {
+await withRecordedPage("/", async page => {
+  const { download, expectShown, listen, now, pressAndHear, reach, resumesInSilence, shown } = page
   const lullaby = await download()
 
   await pressAndHear("Play")
@@ -36,6 +34,4 @@ try {
   const played = await listen(paused, lullaby.length - 10 * samplesInBar + rate)
   const isOnePlaying = holds(played.slice(3 * samplesInBar), lullaby.slice(13 * samplesInBar))
   assert.ok(isOnePlaying, "what was heard isn't one playing from bar 11")
-} finally {
-  await page.close()
-}
+})

@@ -3,17 +3,15 @@
 // and says what it would after a pause.
 import assert from "node:assert/strict"
 import { atRest, holdNextSound, interruptedAt, rate } from "./support/recording.mjs"
-import { check, page, report, sounds, writeNote } from "./support/sounds.mjs"
-
-const { expectShown, listen, now, press, pressAndHear, returnedInSilence, run, shown } = page
+import { checkSounds, soundsOf, writeNote } from "./support/sounds.mjs"
 
 const waysToGo = {
-  left: () => page.leaveFor(200),
-  frozen: () => page.freezeFor(200),
+  left: page => page.leaveFor(200),
+  frozen: page => page.freezeFor(200),
 }
 
 // A pause would find nothing to stop in these, so they aren't among the other sounds.
-const silences = {
+const silencesOf = ({ expectShown, press, pressAndHear, run }) => ({
   async "a lullaby that's about to begin"() {
     await run(`(${holdNextSound})()`)
     await press("Play from bar 3, C")
@@ -36,25 +34,25 @@ const silences = {
     const warning = "This browser wouldn't make a sound, so you can only watch."
     return { ...atRest, alerts: [warning, ...interruptedAt(1).alerts] }
   },
-}
+})
 
-await report(async () => {
+await checkSounds(page => {
+  const { expectShown, listen, now, pressAndHear, returnedInSilence, run, shown } = page
+  const cases = {}
+
   for (const [way, go] of Object.entries(waysToGo)) {
-    for (const [name, begin] of Object.entries({ ...sounds, ...silences })) {
-      await check(`${name}, ${way}`, async () => {
+    for (const [name, begin] of Object.entries({ ...soundsOf(page), ...silencesOf(page) })) {
+      cases[`${name}, ${way}`] = async () => {
         const expected = await begin()
-        await go()
+        await go(page)
         await run("window.letItResume?.()")
         assert.ok(await returnedInSilence(), "it came back by itself")
         await expectShown(expected)
-      })
-
-      // The note is taken away again, so that the next press there writes it.
-      await run(`document.querySelector("#beat-0-1 .punched[data-pitch=f]")?.click()`)
+      }
     }
   }
 
-  await check("a tab that's merely hidden", async () => {
+  cases["a tab that's merely hidden"] = async () => {
     await page.devtools("Emulation.setFocusEmulationEnabled", { enabled: true })
     await pressAndHear("Play")
     assert.equal(await run("document.hidden"), false)
@@ -63,5 +61,7 @@ await report(async () => {
     assert.equal(await run("document.hidden"), true)
     assert.ok(heard.some(sample => sample > 0.05), "it went quiet")
     assert.deepEqual((await shown()).buttons, ["Stop", "Listen"])
-  })
+  }
+
+  return cases
 })

@@ -1,12 +1,10 @@
 #!/usr/bin/env node
 // Whatever is sounding, and however the device pauses it, the page stops and none of that sound comes
-// back. This lists every case that fails, and not just the first.
+// back.
 import assert from "node:assert/strict"
 import { until } from "./support/chromium.mjs"
 import { holdNextSound, interruptedAt } from "./support/recording.mjs"
-import { check, page, report, sounds } from "./support/sounds.mjs"
-
-const { expectShown, press, pressAndHear, resumesInSilence, run, shown } = page
+import { checkSounds, soundsOf } from "./support/sounds.mjs"
 
 const watching = bar => ({
   buttons: ["Stop", "Listen"],
@@ -27,28 +25,31 @@ const otherPauses = {
   "a pause that's over at once": "Promise.all([audio.suspend(), audio.resume()])",
 }
 
-await report(async () => {
-  for (const [name, begin] of Object.entries(sounds)) {
-    await check(name, async () => {
+await checkSounds(page => {
+  const { expectShown, press, pressAndHear, resumesInSilence, run, shown } = page
+  const cases = {}
+
+  for (const [name, begin] of Object.entries(soundsOf(page))) {
+    cases[name] = async () => {
       const expected = await begin()
       await run("audio.suspend()")
       await expectShown(expected)
       await run("window.letItResume?.()")
       assert.ok(await resumesInSilence(), "it came back by itself")
       await expectShown(expected)
-    })
+    }
   }
 
   for (const [name, pause] of Object.entries(otherPauses)) {
-    await check(name, async () => {
+    cases[name] = async () => {
       await pressAndHear("Play")
       await run(pause)
       await expectShown(interruptedAt(1))
       assert.ok(await resumesInSilence(), "it came back by itself")
-    })
+    }
   }
 
-  await check("a sound that never began", async () => {
+  cases["a sound that never began"] = async () => {
     await run(`(${holdNextSound})()`)
     await press("Play")
     await run("audio.suspend().then(letItResume)")
@@ -57,14 +58,16 @@ await report(async () => {
     await run("audio.suspend()")
     await until("the first bar to end", async () => (await shown()).lit[0] != 1)
     await expectShown(watching(2))
-  })
+  }
 
-  await check("audio that's closed for good", async () => {
+  cases["audio that's closed for good"] = async () => {
     await pressAndHear("Play")
     await run("audio.close()")
     await expectShown(interruptedAt(1))
     await pressAndHear("Play from bar 3, C")
     await run("audio.suspend()")
     await expectShown(interruptedAt(3))
-  })
+  }
+
+  return cases
 })

@@ -3,7 +3,7 @@
 // fake in place of speaker.stet, so this is what shows that the page really makes a sound.
 import assert from "node:assert/strict"
 import { until } from "./support/chromium.mjs"
-import { holdNextSound, holds, openRecordedPage, rate } from "./support/recording.mjs"
+import { holdNextSound, holds, withRecordedPage, rate } from "./support/recording.mjs"
 
 // Five bars of a second each, of which two are a detour.
 const evening = "F:Ac,G:BG,C:e-~1~0~0~5~120"
@@ -16,11 +16,9 @@ function resumeAndTimeFirstBar() {
   letItResume()
 }
 
-const page = await openRecordedPage(`/#${evening}`)
-const { download, listen, now, pressAndHear } = page
-
-try {
-  await until("the lullaby to open", () => page.run(`document.querySelectorAll(".bar").length == 5`))
+await withRecordedPage(`/#${evening}`, async page => {
+  const { download, listen, now, pressAndHear } = page
+  await until("the lullaby to open", async () => (await page.texts(".bar")).length == 5)
   const lullaby = await download()
   assert.ok(lullaby.length > 7 * rate && lullaby.some(sample => sample > 0.1))
 
@@ -55,6 +53,4 @@ try {
   await page.press("Play from bar 1, F")
   const restarted = await listen(beforeRestart, lullaby.length + rate)
   assert.ok(holds(restarted, lullaby.slice(rate, 3 * rate)), "two playings were heard at once")
-} finally {
-  await page.close()
-}
+})

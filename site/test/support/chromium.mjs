@@ -18,19 +18,32 @@ export async function until(what, isTrue) {
   }
 }
 
+// Opens the page in a browser of its own, gives it to `steps`, and closes it however they end.
 // `setup` runs in the page before its own script does, and `files` are served beside the site's.
-export async function openPage(address, { setup = () => {}, files = {} } = {}) {
+export async function withPage(address, steps, { setup = () => {}, files = {} } = {}) {
+  const server = await serve(files)
   const folder = mkdtempSync(join(tmpdir(), "lullaby-"))
   const chromium = startChromium(folder)
   const exited = once(chromium, "exit")
   const send = connect(chromium)
+  try {
+    const url = `http://127.0.0.1:${server.address().port}${address}`
+    await steps(await openTab(send, url, setup, folder))
+  } finally {
+    // If it's killed, its helpers outlive it and go on writing to the folder.
+    send("Browser.close")
+    await exited
+    server.close()
+    rmSync(folder, { recursive: true, force: true, maxRetries: 10 })
+  }
+}
+
+async function openTab(send, url, setup, folder) {
   await send("Browser.setDownloadBehavior", { behavior: "allow", downloadPath: folder })
   const { targetId } = await send("Target.createTarget", { url: "about:blank" })
   const { sessionId } = await send("Target.attachToTarget", { targetId, flatten: true })
   await send("Page.enable", {}, sessionId)
   await send("Page.addScriptToEvaluateOnNewDocument", { source: `(${setup})()` }, sessionId)
-  const server = await serve(files)
-  const url = `http://127.0.0.1:${server.address().port}${address}`
   await send("Page.navigate", { url }, sessionId)
 
   async function run(expression, userGesture = false) {
@@ -40,8 +53,14 @@ export async function openPage(address, { setup = () => {}, files = {} } = {}) {
     return reply.result.value
   }
 
+  // The label of each match, or else its text.
+  const texts = selector => run(`[...document.querySelectorAll(${JSON.stringify(selector)})]
+    .map(it => it.ariaLabel ?? it.textContent)`)
+
   return {
     run,
+    texts,
+    barsIn: async box => (await texts(`${box} > .bar > small`)).map(Number),
     origin: new URL(url).origin,
     devtools: (method, params) => send(method, params, sessionId),
     async press(label) {
@@ -62,13 +81,6 @@ export async function openPage(address, { setup = () => {}, files = {} } = {}) {
       const file = readFileSync(join(folder, name))
       rmSync(join(folder, name))
       return file
-    },
-    async close() {
-      // If it's killed, its helpers outlive it and go on writing to the folder.
-      send("Browser.close")
-      await exited
-      server.close()
-      rmSync(folder, { recursive: true, force: true, maxRetries: 10 })
     },
   }
 }

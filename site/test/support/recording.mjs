@@ -2,9 +2,12 @@
 import assert from "node:assert/strict"
 import { setTimeout as sleep } from "node:timers/promises"
 import { isDeepStrictEqual } from "node:util"
-import { openPage, until } from "./chromium.mjs"
+import { until, withPage } from "./chromium.mjs"
 
 export const rate = 24_000
+
+// The first lullaby has three beats to a bar, at 100 a minute.
+export const samplesInBar = 1.8 * rate
 
 // A WAV file's samples are rounded to 16 bits.
 const rounding = 1 / 32767
@@ -96,9 +99,12 @@ export function holds(whole, part) {
   return false
 }
 
-export async function openRecordedPage(address) {
-  const page = await openPage(address, { setup: wiretap, files: { "/recorder.js": recorder } })
+export function withRecordedPage(address, steps) {
+  const options = { setup: wiretap, files: { "/recorder.js": recorder } }
+  return withPage(address, page => steps(recorded(page)), options)
+}
 
+function recorded(page) {
   const now = () => page.run("heard.length")
 
   async function listen(from, size) {
@@ -122,6 +128,12 @@ export async function openRecordedPage(address) {
     assert.equal(file.readUInt32LE(24), rate)
     const length = (file.length - 44) / 2
     return Array.from({ length }, (_, i) => file.readInt16LE(44 + 2 * i) / 32767)
+  }
+
+  // Whether the first playing, which had begun by `started`, is the download that's made now.
+  async function wasHeardAsDownloaded(started) {
+    const sound = await download()
+    return holds(await listen(0, started + sound.length), sound)
   }
 
   // Resumes the audio as a device does after a call, and listens for a second.
@@ -174,6 +186,6 @@ export async function openRecordedPage(address) {
 
   return {
     ...page, download, expectShown, freezeFor, hear, leaveFor, listen, now, pressAndHear, reach,
-    resumesInSilence, returnedInSilence, shown,
+    resumesInSilence, returnedInSilence, shown, wasHeardAsDownloaded,
   }
 }

@@ -1,7 +1,7 @@
 // Uses the built page as a person does, by pressing places on the screen, whatever is there by then.
 import assert from "node:assert/strict"
 import { setTimeout as sleep } from "node:timers/promises"
-import { openPage, until } from "./chromium.mjs"
+import { until, withPage } from "./chromium.mjs"
 
 export const firstLullaby = "C:E-G,F:A-c,G7:BGF,C:E--,Am:EAc,Dm:A-F,G7:GFD,C:C--"
 
@@ -10,8 +10,9 @@ export const labeled = label => `[aria-label="${label}"]`
 // Bars and beats count from 1.
 export const hole = (bar, beat, pitch) => `#beat-${bar - 1}-${beat - 1} [data-pitch=${pitch}]`
 
-export async function openScreen() {
-  const page = await openPage("/")
+export const withScreen = steps => withPage("/", page => steps(onScreen(page)))
+
+function onScreen(page) {
   const { devtools, run } = page
   let isPhone = false
 
@@ -79,15 +80,4 @@ export async function openScreen() {
   }
 
   return { ...page, call, placeOf, pressAt, pressRepeatedly, scrollTo, settle, startAfresh }
-}
-
-// Runs the cases in turn, closes the page, and then lists every one that failed.
-export async function checkAll(page, cases) {
-  const failures = []
-  for (const [name, steps] of Object.entries(cases)) {
-    await steps().catch(error => failures.push(`${name}: ${error.message}`))
-  }
-
-  await page.close()
-  assert.ok(failures.length == 0, `${failures.length} cases failed\n${failures.join("\n")}`)
 }

@@ -1,13 +1,10 @@
-// Opens a recorded page, and has every kind of sound that it can make, for a test to cut short.
-import assert from "node:assert/strict"
+// Every kind of sound that the page can make, for a script to cut short.
+import { checkAll } from "./cases.mjs"
 import { until } from "./chromium.mjs"
-import { atRest, holdNextSound, interruptedAt, openRecordedPage } from "./recording.mjs"
+import { atRest, holdNextSound, interruptedAt, withRecordedPage } from "./recording.mjs"
 
 // Three bars of four seconds each, with a note on every beat.
 const evening = "F:AcAc,G:BGBG,C:ecec~0~0~0~3~60"
-
-export const page = await openRecordedPage(`/#${evening}`)
-const { hear, press, pressAndHear, run, shown } = page
 
 const asleep = { ...atRest, speech: [] }
 
@@ -21,7 +18,7 @@ function pickChord() {
 }
 
 // Each of these starts a sound, and gives what the page should show once that's paused.
-export const sounds = {
+export const soundsOf = ({ hear, press, pressAndHear, run, shown }) => ({
   async "the lullaby"() {
     await pressAndHear("Play")
     return interruptedAt(1)
@@ -63,25 +60,19 @@ export const sounds = {
     await until("bedtime", async () => (await shown()).lit.length == 0)
     return asleep
   },
-}
+})
 
-const failures = []
+// Checks the cases that `casesFor` gives for a page with that tune, and tidies up after each.
+export const checkSounds = casesFor => withRecordedPage(`/#${evening}`, async page => {
+  async function tidy() {
+    for (const button of (await page.shown()).buttons) {
+      if (!atRest.buttons.includes(button)) await page.press(button)
+    }
 
-export async function check(name, steps) {
-  await steps().catch(error => failures.push(`${name}: ${error.message}`))
-  for (const button of (await shown()).buttons) {
-    if (!atRest.buttons.includes(button)) await press(button)
-  }
-}
-
-// Runs the checks, closes the page, and then lists every one that failed.
-export async function report(checks) {
-  try {
-    await until("the lullaby to open", () => run(`document.querySelectorAll(".bar").length == 3`))
-    await checks()
-  } finally {
-    await page.close()
+    // The note is taken away again, so that the next press there writes it.
+    await page.run(`document.querySelector("#beat-0-1 .punched[data-pitch=f]")?.click()`)
   }
 
-  assert.ok(failures.length == 0, `${failures.length} cases failed\n${failures.join("\n")}`)
-}
+  await until("the lullaby to open", async () => (await page.texts(".bar")).length == 3)
+  await checkAll(casesFor(page), { tidy })
+})

@@ -1,10 +1,6 @@
 // Whichever control is used, and however the page is scrolled, it's afterwards where it was, with
 // nothing over it. The controls are read from the page, so one that's added later is tried too.
 import assert from "node:assert/strict"
-import { openScreen } from "./screen.mjs"
-
-export const page = await openScreen()
-const { call, devtools, pressAt, run, settle, startAfresh } = page
 
 // The numbers are from 0 up to 1, and are the same on every run unless a script is given a seed.
 let seed = Number(process.argv[2] ?? 1)
@@ -67,14 +63,15 @@ function addSteps() {
   window.agree = () => document.querySelector("dialog[open] .primary")?.click()
 }
 
-async function pressKey(key, windowsVirtualKeyCode) {
+async function pressKey({ devtools }, key, windowsVirtualKeyCode) {
   for (const type of ["rawKeyDown", "keyUp"]) {
     await devtools("Input.dispatchKeyEvent", { type, key, code: key, windowsVirtualKeyCode })
   }
 }
 
 // Uses a control twice, and gives what went wrong, if anything did.
-async function use(name) {
+async function use(page, name) {
+  const { call, pressAt, run, settle } = page
   const way = await call((...values) => aim(...values), name, draw(), draw())
   if (!way) return null
   await settle()
@@ -82,7 +79,7 @@ async function use(name) {
   for (let turn = 0; turn < 2; turn++) {
     if (way == "key") {
       await run("focusControl()")
-      await (draw() < 0.5 ? pressKey("ArrowDown", 40) : pressKey("ArrowUp", 38))
+      await (draw() < 0.5 ? pressKey(page, "ArrowDown", 40) : pressKey(page, "ArrowUp", 38))
     } else {
       await pressAt(place)
     }
@@ -95,15 +92,16 @@ async function use(name) {
   }
 }
 
-export async function useEveryControl(width, evening, setup = "") {
+export async function useEveryControl(page, width, evening, setup = "") {
+  const { run, startAfresh } = page
   await startAfresh(width, { evening })
   await run(`${setup}; (${addSteps})()`)
   const names = (await run("listControls()")).map(name => [draw(), name]).sort((a, b) => a[0] - b[0])
   assert.ok(names.length > 30)
   const faults = []
   for (const [, name] of names) {
-    faults.push(await use(name))
-    await pressKey("Escape", 27)
+    faults.push(await use(page, name))
+    await pressKey(page, "Escape", 27)
     await run(`document.querySelectorAll(".toast button").forEach(it => it.click())`)
   }
 
