@@ -204,24 +204,24 @@ starting the toddler's night and spending a token that's in hand are proved neve
   diagram is read back and compared with the score on generated tunes. On fixed ones, the speaker is
   given that score, and the download has the diagram's melody and the same samples as Play.
 - That no box cuts its own name short, which is measured in Chromium at 1280 and 390 wide.
-- That the page makes a sound. site/test/sound.mjs plays the built site in Chromium, and records what
+- That the page makes a sound. site/test/sound_matches_download.mjs plays the built site in Chromium, and records what
   reaches the loudspeaker. That has to match the download, stop at Stop, and never be two playings at
   once.
-- That the music goes on through a press. night.mjs, verses.mjs and presses.mjs press while it plays,
+- That the music goes on through a press. The night_ scripts press while it plays,
   also in a verse, before the sound has begun, on a bar line, on a busy page and in the longest night.
   What's recorded has to match the download made afterwards, sample for sample.
 - When a night is kept or starts afresh, handing tokens back at the last bar, and the layout on a phone.
-- That a pause stops it for good. interruption.mjs, pauses.mjs and presses.mjs suspend each kind
+- That a pause stops it for good. The pause_ scripts suspend each kind
   of sound, resume it, and have to record silence. No real phone has been tried. The page tests use a
   fake speaker.
-- That coming back starts no sound. back.mjs leaves the first lullaby for up to 45 seconds, and
-  leaving.mjs leaves and freezes the page during each kind of sound. Both have to record silence.
-- That a control stays under the finger. second_press.mjs and add_bar.mjs press one place on the screen
-  again and again. steady_wide.mjs and steady_phone.mjs use each kind of control at drawn scroll
+- That coming back starts no sound. leave_for_long_then_go_on.mjs leaves the first lullaby for up to 45 seconds, and
+  leave_every_sound.mjs leaves and freezes the page during each kind of sound. Both have to record silence.
+- That a control stays under the finger. steady_same_spot.mjs and steady_add_bar.mjs press one place on the screen
+  again and again. The steady_every_control_ scripts use each kind of control at drawn scroll
   positions, from 320 to 1280 wide.
 - What each tap, long press and swipe spends, with other fingers resting, in fingers.tests. The touches
   are Chromium's emulation.
-- That the strip can be read with high contrast on. contrast.mjs reads every spot from a picture, with
+- That the strip can be read with high contrast on. high_contrast.mjs reads every spot from a picture, with
   forced colors emulated, dark and light.
 
 Nothing checks that it sounds good, or that these rules suit a musician's ear.
