@@ -89,8 +89,9 @@ task unplug_when_paused {
   @context = none
 }
 
-// Ends every sound for good. A fade isn't enough, since it's paused too, and would be heard when the
-// device resumed. This isn't in the port, since a page that's being left can't reach a test's fake.
+// Ends every sound for good. A fade isn't enough, since it's paused too, and would be heard when
+// the device resumed. This isn't in the port, since a page that's being left can't reach a test's
+// fake.
 pub fn unplug() {
   fade_out()
   if @outlet.take() is some(outlet) { outlet.disconnect() }
