@@ -49,7 +49,9 @@ await withScreen(page => checkAll({
   async "a bedtime offer, which leaves nothing else under the finger"() {
     await page.startAfresh(390, { evening: `${firstLullaby}~2~2~1~8~100` })
     await page.scrollTo(500)
+    const before = await page.placeOf(".reckoning")
     const saves = await page.pressRepeatedly(".reckoning button", 2)
+    assert.ok(Math.abs((await page.placeOf(".reckoning")).y - before.y) < 1.5, "its row moved")
     assert.deepEqual(saves, Array(2).fill(`${firstLullaby}~2~2~1~16~100`))
   },
   async "a spot, while Listen slides the strip"() {
