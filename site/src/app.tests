@@ -1,7 +1,27 @@
 import test_tabs { BrowserTab, css, open_tab, wait }
-import ./page_helpers { FakeSight, FakeSpeaker, chords_in }
+import ./page_helpers { FakeSight, FakeSpeaker, bar_time, caption, chords_in, coins, lit_bars }
 
 with test_tabs, Speaker = FakeSpeaker {}, Sight = FakeSight {}
+
+test "the example in README.md runs as shown" {
+  set_time_limit(120s)
+  tab = open_tab("/")
+  expect caption(tab).starts_with("22 bars, 0:39.")
+  tab.click("Play")
+  wait(bar_time * 3 + 100ms)
+  expect tab.is_visible("Wait! I'm thirsty.")
+  expect caption(tab) == "Water: Am turns up where C was due. Bar 4 of 22, at 82% volume"
+  wait(bar_time * 18)
+  expect caption(tab) == "The home chord, at last. Bar 22 of 22, at 38% volume"
+  expect tab.count(css(".detour")) == 5 and tab.count(css(".snore")) == 3
+
+  for label in ["Let the toddler press", "Play", "Bear"] { tab.click(label) }
+  wait(bar_time * 3 + 100ms)
+  expect lit_bars(tab) == [4] and tab.is_visible("Wheeere's Beeear?")
+  wait(bar_time * 18)
+  expect lit_bars(tab) == [22] and coins(tab, "returned") == [2, 2, 0]
+  expect tab.texts(css(".refused")) == List.filled(2, Text("2 handed back: not asked for"))
+}
 
 test "the diagram nests each detour inside the lullaby, or inside the detour that it stalls" {
   tab = open_tab("/")
